@@ -1,0 +1,36 @@
+// What a collector owns, what a catalog asks for, and when the one fits the other.
+
+// What she knows about a copy's perforation or watermark.
+pub type Finding = unidentified | identified(Text)
+
+// What a slot asks of a copy's perforation or watermark.
+pub type Demand = whichever | exactly(Text)
+
+// One line of the inventory: some copies that are all alike.
+pub data Lot { stamp: Text, perforation: Finding, watermark: Finding, quantity: Size }
+
+// One line of the catalog: a place for a single copy.
+pub data Slot { stamp: Text, perforation: Demand, watermark: Demand, is_optional: Bool = false }
+
+table Demand.is_met_by(self, finding: Finding) -> Bool {
+  :whichever       | _                  => true
+  :exactly(_)      | :unidentified      => false
+  :exactly(wanted) | :identified(found) => found == wanted
+}
+
+pub fn Lot.fits(self, slot: Slot) -> Bool {
+  // A copy never stands in for another stamp or variety, or for one that it isn't known to be.
+  claim if result { @stamp == slot.stamp }
+  claim if result and slot.perforation is :exactly(wanted) { @perforation == :identified(wanted) }
+  claim if result and slot.watermark is :exactly(wanted) { @watermark == :identified(wanted) }
+
+  // Nothing else keeps it out of a slot.
+  claim result
+    or @stamp != slot.stamp
+    or (slot.perforation is :exactly(wanted) and @perforation != :identified(wanted))
+    or (slot.watermark is :exactly(wanted) and @watermark != :identified(wanted))
+
+  @stamp == slot.stamp
+    and slot.perforation.is_met_by(@perforation)
+    and slot.watermark.is_met_by(@watermark)
+}
