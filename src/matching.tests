@@ -1,0 +1,58 @@
+test "an earlier slot gives up its copy if it can take another" {
+  expect assign(Problem { candidates: [[0, 1], [0]], quantities: [1, 1] }) == [some(1), some(0)]
+}
+
+test "a lot fills as many slots as it has copies, and the earliest win" {
+  expect assign(Problem { candidates: [[0, 1], [0], [0]], quantities: [2, 0] })
+    == [some(0), some(0), none]
+}
+
+test "copies shift along a chain of any length" {
+  length = 2_000
+  var candidates = List<List<Size>>()
+  for slot in 0..length { candidates.push([slot, slot + 1]) }
+  candidates.push([0])
+
+  lot_of = assign(Problem { candidates, quantities: List.filled(length + 1, 1) })
+  expect lot_of[length] == 0
+  for slot in 0..length { expect lot_of[slot] == slot + 1 }
+}
+
+// Tries every way to fill the slots from `slot` on, and returns which are filled in the best one:
+// the one that fills the most, and among those, the earliest.
+fn best_by_trial(candidates: [List<Size>], edit left: List<Size>, slot: Int) -> List<Bool> {
+  if slot == candidates.size { return [] }
+  var best = [false] + best_by_trial(candidates, edit left, slot + 1)
+  for lot in candidates[slot] {
+    if left[lot] == 0 { continue }
+    left[lot] -= 1
+    filled = [true] + best_by_trial(candidates, edit left, slot + 1)
+    left[lot] += 1
+    if (filled.count(it => it), filled) > (best.count(it => it), best) { best = filled }
+  }
+
+  best
+}
+
+type Quantity = Int where 0 <= it <= 2
+
+test "it fills the same slots as trying every way" (fits: [[Bool; 4]; 7], stock: [Quantity; 4]) {
+  var candidates = List<List<Size>>()
+  for row in fits {
+    var lots = List<Size>()
+    for lot in 0..4 {
+      if row[lot] { lots.push(lot) }
+    }
+
+    candidates.push(lots)
+  }
+
+  var quantities: List<Size> = stock.map(n => Size(n))
+  lot_of = assign(Problem { candidates, quantities })
+  expect lot_of.map(lot => lot is not none) == best_by_trial(candidates, edit quantities, 0)
+  for slot, filler in lot_of {
+    if filler is some(lot) { expect fits[slot][lot] }
+  }
+
+  for lot, quantity in stock { expect lot_of.count(filler => filler == lot) <= quantity }
+}
