@@ -10,7 +10,22 @@ pub type Demand = whichever | exactly(Text)
 pub data Lot { stamp: Text, perforation: Finding, watermark: Finding, quantity: Size }
 
 // One line of the catalog: a place for a single copy.
-pub data Slot { stamp: Text, perforation: Demand, watermark: Demand, is_optional: Bool = false }
+pub data Slot {
+  stamp: Text,
+  perforation: Demand,
+  watermark: Demand,
+  is_optional: Bool = false,
+  listing: Listing = Listing {},
+}
+
+// Where the catalog lists a slot, and in what words. None of this affects which copies fit.
+pub data Listing {
+  line: Size = 0,
+  set: Text = "",
+  description: Text = "",
+  perforation: Text = "",
+  watermark: Text = "",
+}
 
 table Demand.is_met_by(self, finding: Finding) -> Bool {
   :whichever       | _                  => true

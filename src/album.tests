@@ -1,0 +1,49 @@
+import ./stamps { Listing }
+
+fn lot(watermark: Str, quantity: Size = 1) -> Lot {
+  Lot { stamp: "GB 1", perforation: :unidentified, watermark: :identified(watermark), quantity }
+}
+
+fn any_variety(set: Str) -> Slot {
+  Slot { stamp: "GB 1", perforation: :whichever, watermark: :whichever, listing: Listing { set } }
+}
+
+fn demanding(watermark: Str, set: Str) -> Slot {
+  Slot { ..any_variety(set), watermark: :exactly(watermark) }
+}
+
+fn optional(slot: Slot) -> Slot { Slot { ..slot, is_optional: true } }
+
+fn sets_left_short(lots: List<Lot>, slots: List<Slot>) -> List<Text> {
+  Album(lots, slots).missing().map(slot => slot.listing.set)
+}
+
+test "the rare watermark isn't spent on a slot that the common copy would satisfy" {
+  var lots: List<Lot> = [lot("rare"), lot("common")]
+  var slots: List<Slot> = [any_variety("A"), demanding("rare", "B")]
+  if each(false, true) { lots.reverse() }
+  if each(false, true) { slots.reverse() }
+  expect sets_left_short(lots, slots).is_empty()
+}
+
+test "when sets compete for a copy, the earlier slot wins" {
+  slots: List<Slot> = [any_variety("A"), any_variety("B"), any_variety("C")]
+  expect sets_left_short([lot("common")], slots) == ["B", "C"]
+  expect sets_left_short([lot("common", 2)], slots) == ["C"]
+}
+
+test "but a slot that demands the variety beats one that accepts any" {
+  expect sets_left_short([lot("rare")], [any_variety("A"), demanding("rare", "B")]) == ["A"]
+}
+
+test "an optional slot only gets a copy that the mandatory ones can do without" {
+  slots: List<Slot> = [optional(demanding("rare", "A")), any_variety("B")]
+  expect sets_left_short([lot("rare")], slots) == ["A"]
+  expect sets_left_short([lot("rare"), lot("common")], slots).is_empty()
+}
+
+test "an empty collection or a lot of none fills nothing, and an empty catalog lacks nothing" {
+  expect sets_left_short([], [any_variety("A")]) == ["A"]
+  expect sets_left_short([lot("common", 0)], [any_variety("A")]) == ["A"]
+  expect sets_left_short([lot("common")], []).is_empty()
+}
