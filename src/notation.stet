@@ -1,0 +1,72 @@
+// Reads stamps, perforations and watermarks as collectors write them, so that two spellings of the
+// same thing compare as equal.
+import unicode
+import ./stamps { Demand, Finding }
+
+pub type Feature = perforation | watermark
+
+// The number of holes in two centimeters.
+type Gauge = Decimal(2)
+
+const fractions: List<(Text, Text)> = [
+  ("¼", ".25"),
+  ("½", ".5"),
+  ("¾", ".75"),
+  (" 1/4", ".25"),
+  (" 1/2", ".5"),
+  (" 3/4", ".75"),
+]
+
+// Puts the text on one line, with a single space between words and none at the ends.
+pub fn tidy(text: Str) -> Text { unicode.words(unicode.nfc(text)).join(" ") }
+
+// Reads a cell of the inventory.
+pub fn read_finding(feature: Feature, cell: Str) -> Finding {
+  words = unicode.name_key(tidy(cell))
+  if is_open(words) or is_doubtful(words) {
+    :unidentified
+  } else {
+    :identified(key(feature, words))
+  }
+}
+
+// Reads a cell of the catalog. Returns none if it's a doubt, since no copy could be known to meet
+// it.
+pub fn read_demand(feature: Feature, cell: Str) -> Demand? {
+  words = unicode.name_key(tidy(cell))
+  if is_doubtful(words) { return none }
+  if is_open(words) { :whichever } else { :exactly(key(feature, words)) }
+}
+
+fn is_open(words: Str) -> Bool { words is "" | "any" }
+
+// A dash is here because it could mean "none" as well as "not checked".
+fn is_doubtful(words: Str) -> Bool {
+  words.contains("?") or words is "unknown" | "unidentified" | "-" | "–" | "—"
+}
+
+fn key(feature: Feature, words: Str) -> Text {
+  match feature {
+    :perforation => perforation_key(words)
+    :watermark => if words is "unwatermarked" | "unwmk" { "none" } else { words }
+  }
+}
+
+// What isn't a measurement, such as "rouletted 7", is compared as words.
+fn perforation_key(words: Str) -> Text {
+  if words is "imperf" | "imperforate" { return "none" }
+  var gauges = List<Gauge>()
+  for side in words.trim_prefix("perf ").replace("×", "x").split('x') {
+    gauges.push(read_gauge(side) else return words)
+  }
+
+  // Order matters: 14 x 15 is 14 along the top, and 15 x 14 is another variety.
+  if gauges.all(gauge => gauge == gauges[0]) { gauges.truncate(1) }
+  gauges.map(gauge => gauge.text().without_trailing_zeros()).join("x")
+}
+
+fn read_gauge(side: Str) -> Gauge? {
+  var digits = side.trim().replace(",", ".")
+  for (fraction, decimals) in fractions { digits = digits.replace(fraction, decimals) }
+  Gauge.read(digits.replace(" .", "."))
+}

@@ -1,0 +1,43 @@
+fn is_same(feature: Feature, owned: Str, listed: Str) -> Bool {
+  read_finding(feature, owned) is :identified(found)
+    and read_demand(feature, listed) == :exactly(found)
+}
+
+test "a perforation is the same however it's written" {
+  expect is_same(:perforation, each("12½", "12 ½", "12 1/2", "12,5", "12.50", "Perf 12½"), "12.5")
+  expect is_same(:perforation, each("14.0", "14x14", " 14 × 14 "), "14")
+  expect is_same(:perforation, each("14¼ X 13¾", "14 1/4 x 13 3/4"), "14.25x13.75")
+  expect is_same(:perforation, each("Imperforate", "none"), "imperf")
+  expect is_same(:perforation, "Rouletted  7", "rouletted 7")
+}
+
+test "different perforations stay different" {
+  expect not is_same(:perforation, "14x15", "15x14")
+  expect not is_same(:perforation, each("14x15", "14¼", "14.001", "140", "14 vertical"), "14")
+  expect not is_same(:perforation, "10", "1")
+}
+
+test "a watermark ignores case and spacing, and having none is a variety" {
+  expect is_same(:watermark, " crown\u{a0} ca", "Crown CA")
+  expect is_same(:watermark, each("Unwatermarked", "unwmk"), "none")
+  expect not is_same(:watermark, each("Crown CC", "Crown CA inverted"), "Crown CA")
+  expect not is_same(:watermark, "", "none")
+}
+
+test "a blank is unidentified in the inventory, and accepts anything in the catalog" {
+  feature = each(Feature.all)
+  cell = each("", " ", "Any")
+  expect read_finding(feature, cell) == :unidentified
+  expect read_demand(feature, cell) == :whichever
+}
+
+test "a doubt or a guess is unidentified, and can't be demanded" {
+  feature = each(Feature.all)
+  cell = each("?", "Unknown", "unidentified", "-", "14?", "Crown CA (?)")
+  expect read_finding(feature, cell) == :unidentified
+  expect read_demand(feature, cell) is none
+}
+
+test "a variety that's written the same way in both files matches" (feature: Feature, cell: Text) {
+  if read_demand(feature, cell) is some(:exactly(_)) { expect is_same(feature, cell, cell) }
+}
