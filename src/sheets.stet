@@ -1,0 +1,132 @@
+// Reads the inventory and the catalog, which are CSV files with a row of headings.
+import csv
+import ./notation { Feature, tidy }
+import ./stamps { Demand, Listing, Lot, Slot }
+
+pub data Mistake { line: Size, message: Text }
+
+const inventory_columns: List<Text> = ["stamp", "perforation", "watermark", "quantity"]
+
+const catalog_columns: List<Text> = [
+  "set",
+  "stamp",
+  "description",
+  "perforation",
+  "watermark",
+  "optional",
+]
+
+pub fn read_inventory(text: Str) -> List<Lot> {
+  read_rows(text, inventory_columns).map(row => Lot {
+    stamp: row.required("stamp"),
+    perforation: notation.read_finding(:perforation, row.cell("perforation")),
+    watermark: notation.read_finding(:watermark, row.cell("watermark")),
+    quantity: row.quantity(),
+  })
+}
+
+pub fn read_catalog(text: Str) -> List<Slot> {
+  read_rows(text, catalog_columns).map(row => Slot {
+    stamp: row.required("stamp"),
+    perforation: row.demand(:perforation),
+    watermark: row.demand(:watermark),
+    is_optional: row.is_optional(),
+    listing: Listing {
+      line: row.line,
+      set: row.required("set"),
+      description: row.cell("description"),
+      perforation: row.cell("perforation"),
+      watermark: row.cell("watermark"),
+    },
+  })
+}
+
+type Row { line: Size, columns: [Text], cells: List<Text> }
+
+fn Row.cell(self, column: Str) -> Str {
+  @cells[@columns.find_where(name => name == column) else panic("only known columns are read")]
+}
+
+fn Row.mistake(self, take message: Text) -> Mistake { Mistake { line: @line, message } }
+
+fn Row.required(self, column: Str) -> Str {
+  cell = @cell(column)
+  if cell.is_empty() { fail @mistake("the {column} is blank") }
+  cell
+}
+
+fn Row.quantity(self) -> Size {
+  cell = @required("quantity")
+  if not cell.bytes.all(byte => byte.is_digit()) {
+    fail @mistake("the quantity \"{cell}\" should be a whole number, 0 or more")
+  }
+
+  if cell.to_int() is some(number) and Size.of(number) is some(quantity) { return quantity }
+  fail @mistake("the quantity {cell} is too large")
+}
+
+fn Row.demand(self, feature: Feature) -> Demand {
+  cell = @cell(feature.name)
+  notation.read_demand(feature, cell)
+    else fail @mistake("the {feature.name} \"{cell}\" should be a variety, \"none\" or \"any\"")
+}
+
+fn Row.is_optional(self) -> Bool {
+  cell = @cell("optional")
+  match cell.lower_ascii() {
+    "yes" => true
+    "no" | "" => false
+    else => fail @mistake("optional should be \"yes\", \"no\" or blank, and not \"{cell}\"")
+  }
+}
+
+// Returns the rows below the headings, each with its cells tidied and in the order of `columns`.
+fn read_rows(text: Str, columns: [Text]) -> List<Row> {
+  var reader = csv.reader(text, csv.guess_separator(text)), rows = List<Row>()
+  headings = next_cells(edit reader) else List<Text>()
+  positions = find_columns(headings.map(heading => heading.lower_ascii()), columns, reader.line)
+  while next_cells(edit reader) is some(cells) {
+    line = reader.line
+    if cells.size != headings.size {
+      found = cells.size.with_noun("cell")
+      fail Mistake { line, message: "this row has {found}, but there are {headings.size} headings" }
+    }
+
+    rows.push(Row { line, columns, cells: positions.map(at => cells[at]) })
+  }
+
+  rows
+}
+
+// Skips rows of blank cells, which is how a spreadsheet saves an empty row.
+fn next_cells(edit reader: csv.Reader) -> List<Text>? {
+  loop {
+    has_row = reader.next() catch e { fail Mistake { line: e.line, message: "{e.kind.message()}" } }
+    if not has_row { return none }
+    cells = reader.row.map(cell => tidy(cell))
+    if cells.any(cell => not cell.is_empty()) { return cells }
+  }
+}
+
+// Every column has to be there, and no other but notes. To overlook a "country" column, or a
+// misspelled "watermark", would count a copy as something that it isn't.
+fn find_columns(headings: [Text], columns: [Text], line: Size) -> List<Size> {
+  for heading in headings {
+    if heading.is_empty() or heading.starts_with("note") { continue }
+    if not columns.has(heading) {
+      fail bad_headings("unknown column \"{heading}\"", columns, line)
+    }
+
+    if headings.count(other => other == heading) > 1 {
+      fail bad_headings("two \"{heading}\" columns", columns, line)
+    }
+  }
+
+  columns.map(column => {
+    headings.find(column) else fail bad_headings("no \"{column}\" column", columns, line)
+  })
+}
+
+fn bad_headings(problem: Str, columns: [Text], line: Size) -> Mistake {
+  Mistake { line, message: "{problem}; the headings should be {columns.join(", ")} and any notes" }
+}
