@@ -36,7 +36,7 @@ fn lots_that_fit(slot: Slot, lots: [Lot], by_stamp: Map<Text, List<Size>>) -> Li
   positions.filter(at => lots[at].fits(slot))
 }
 
-fn positions_by_stamp(lots: [Lot]) -> Map<Text, List<Size>> {
+pub fn positions_by_stamp(lots: [Lot]) -> Map<Text, List<Size>> {
   var by_stamp = Map<Text, List<Size>>()
   for at, lot in lots { by_stamp.get_or_insert(lot.stamp, []).push(at) }
   by_stamp

@@ -42,6 +42,25 @@ test "the missing stamps are listed set by set, in the catalog's order and words
   expect_list("GB 1,,,1\nGB 10,,,1\nGB 99,,,1", listed, list)
 }
 
+test "a missing stamp says where her own copy went, or that one needs identifying" with scenarios {
+  listed = "A,GB 1,,,,\nB,GB 1,,,Star,\nB,GB 2,,,none,\nB,GB 3,,14,,"
+  list = """
+    A: missing 1 of 1 mandatory
+      Stamp  Description  Perforation  Watermark
+      GB 1                any          any
+          What you own of this is counted in: B
+
+    B: missing 2 of 3 mandatory
+      Stamp  Description  Perforation  Watermark
+      GB 2                any          none
+          Check before buying: a copy that you haven't fully identified could be this.
+      GB 3                14           any
+
+    In all: missing 3 of 4 mandatory
+    """
+  expect_list("GB 1,,Star,1\nGB 2,14,,1\nGB 3,,,0", listed, list)
+}
+
 test "rows of the same stamp add up, and a complete collection gets just the total" with scenarios {
   expect_list("GB 1,,,1\nGB 1,,,1", "A,GB 1,,,,\nB,GB 1,,,,", "In all: missing 0 of 2 mandatory")
 }

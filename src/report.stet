@@ -2,6 +2,7 @@
 import printf
 import unicode
 import ./album { Album }
+import ./hints { Hints }
 import ./stamps { Demand, Slot }
 
 const headings: List<Text> = ["Stamp", "Description", "Perforation", "Watermark"]
@@ -9,11 +10,12 @@ const headings: List<Text> = ["Stamp", "Description", "Perforation", "Watermark"
 pub fn want_list(album: Album) -> Text {
   missing = album.missing()
   missing_by_set = by_set(missing)
+  hints = Hints(album)
   var text = ""
   for set, slots in by_set(album.slots) {
     wanted = missing_by_set.get(set) else continue
     text.add("{slots[0].listing.set}: missing {tally(wanted, slots)}\n")
-    for line in stamp_lines(wanted) { text.add("  {line}\n") }
+    for line in stamp_lines(wanted, hints) { text.add("  {line}\n") }
     text.add("\n")
   }
 
@@ -42,8 +44,17 @@ fn tally(missing: [Slot], slots: [Slot]) -> Text {
   parts.join(", ")
 }
 
-fn stamp_lines(wanted: [Slot]) -> List<Text> {
-  unicode.format_table([headings] + wanted.map(cells), []).lines().map(line => copy line)
+// Returns a table of the stamps, with each one's hints below its row.
+fn stamp_lines(wanted: [Slot], hints: Hints) -> List<Text> {
+  aligned = unicode.format_table([headings] + wanted.map(cells), [])
+  rows = aligned.lines()
+  var lines: List<Text> = [rows[0]]
+  for at, slot in wanted {
+    lines.push(rows[at + 1])
+    for hint in hints.about(slot) { lines.push("    {hint}") }
+  }
+
+  lines
 }
 
 fn cells(slot: Slot) -> List<Text> {

@@ -49,3 +49,11 @@ pub fn Lot.fits(self, slot: Slot) -> Bool {
     and slot.perforation.is_met_by(@perforation)
     and slot.watermark.is_met_by(@watermark)
 }
+
+// Whether these copies don't fit the slot yet, but might once she has identified them.
+pub fn Lot.might_fit(self, slot: Slot) -> Bool {
+  @stamp == slot.stamp
+    and not @fits(slot)
+    and (@perforation is :unidentified or slot.perforation.is_met_by(@perforation))
+    and (@watermark is :unidentified or slot.watermark.is_met_by(@watermark))
+}

@@ -24,3 +24,11 @@ test "a half-identified copy counts only for the half that's known" {
   expect owned.fits(slot(:exactly("14"), :whichever))
   expect not owned.fits(slot(:exactly("14"), :exactly("crown")))
 }
+
+test "a copy might fit if nothing that's known of it rules that out" {
+  wanted = slot(:exactly("14"), :exactly("crown"))
+  expect lot(each(Finding.unidentified, :identified("14")), :unidentified).might_fit(wanted)
+  expect not lot(:identified("16"), :unidentified).might_fit(wanted)
+  expect not lot(:unidentified, :identified("star")).might_fit(wanted)
+  expect not lot(:identified("14"), :identified("crown")).might_fit(wanted)
+}
