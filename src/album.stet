@@ -1,5 +1,5 @@
 // Places a collection's copies in a catalog's slots.
-import ./matching
+import ./matching { copies_used }
 import ./stamps { Lot, Slot }
 
 pub type Album {
@@ -7,8 +7,20 @@ pub type Album {
   pub readonly slots: List<Slot>,    // In order of rank.
   pub readonly lot_of: List<Size?>,  // For each slot, the position of the lot that fills it.
 }
+  claim is_placement(@lots, @slots, @lot_of)
+
+// Each slot is empty or has a copy that fits it, and no lot fills more slots than it has copies.
+pub spec fn is_placement(lots: [Lot], slots: [Slot], lot_of: [Size?]) -> Bool {
+  lot_of.size == slots.size
+    and (every at, filler in lot_of {
+      if filler is some(lot) { lot < lots.size and lots[lot].fits(slots[at]) }
+    })
+    and (every at, lot in lots { copies_used(lot_of, at) <= lot.quantity })
+}
 
 pub fn Album.new(take lots: List<Lot>, take slots: List<Slot>) -> Album {
+  claim result.lots == old lots, is_permutation(result.slots, old slots)
+
   slots.sort_by_int(rank)
   problem = matching.Problem {
     candidates: fitting_lots(lots, slots),
@@ -25,25 +37,56 @@ fn rank(slot: Slot) -> Int {
   if slot.is_optional { 3 + freedom } else { freedom }
 }
 
+spec fn lists_what_fits(positions: [Size], lots: [Lot], slot: Slot) -> Bool {
+  (every at in positions { at < lots.size and lots[at].fits(slot) })
+    and (every at, lot in lots {
+      if lot.fits(slot) { positions.has(at) }
+    })
+}
+
+spec fn is_index(by_stamp: Map<Text, List<Size>>, lots: [Lot]) -> Bool {
+  (every _, positions in by_stamp {
+    every at in positions { at < lots.size }
+  })
+    and (every at, lot in lots {
+      by_stamp.get(lot.stamp) is some(positions) and positions.has(at)
+    })
+}
+
 // Returns, for each slot, the positions of the lots that fit it.
 fn fitting_lots(lots: [Lot], slots: [Slot]) -> List<List<Size>> {
+  claim result.size == slots.size
+  claim every at, slot in slots { lists_what_fits(result[at], lots, slot) }
+
   by_stamp = positions_by_stamp(lots)
   slots.map(slot => lots_that_fit(slot, lots, by_stamp))
 }
 
 fn lots_that_fit(slot: Slot, lots: [Lot], by_stamp: Map<Text, List<Size>>) -> List<Size> {
+  proved require is_index(by_stamp, lots)
+  claim lists_what_fits(result, lots, slot)
+
   positions = by_stamp.get(slot.stamp) else return []
   positions.filter(at => lots[at].fits(slot))
 }
 
 pub fn positions_by_stamp(lots: [Lot]) -> Map<Text, List<Size>> {
+  claim is_index(result, lots)
+
   var by_stamp = Map<Text, List<Size>>()
-  for at, lot in lots { by_stamp.get_or_insert(lot.stamp, []).push(at) }
+  for at, lot in lots {
+    invariant is_index(by_stamp, lots[..at])
+
+    by_stamp.get_or_insert(lot.stamp, []).push(at)
+  }
+
   by_stamp
 }
 
 // Returns the slots that no copy fills, in order of rank.
 pub fn Album.missing(self) -> List<Slot> {
+  claim result == range_list(0, @slots.size).filter(at => @lot_of[at] is none).map(at => @slots[at])
+
   var missing = List<Slot>()
   for at, slot in @slots {
     if @lot_of[at] is none { missing.push(slot) }

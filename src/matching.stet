@@ -7,6 +7,25 @@ pub data Problem {
   quantities: List<Size>,        // For each lot, how many copies it has.
 }
 
+pub spec fn Problem.is_well_formed(self) -> Bool {
+  every lots in @candidates {
+    every lot in lots { lot < @quantities.size }
+  }
+}
+
+// Each slot is filled from a lot that fits it, and no lot gives more copies than it has.
+pub spec fn Problem.allows(self, lot_of: [Size?]) -> Bool {
+  lot_of.size <= @candidates.size
+    and (every slot, filler in lot_of {
+      if filler is some(lot) { @candidates[slot].has(lot) }
+    })
+    and (every lot, quantity in @quantities { copies_used(lot_of, lot) <= quantity })
+}
+
+pub spec fn copies_used(lot_of: [Size?], lot: Int) -> Int {
+  lot_of.count(filler => filler is some(used) and used == lot)
+}
+
 type Matching {
   lot_of: List<Size?>,       // For each slot so far, the lot that fills it.
   holders: List<Set<Size>>,  // For each lot, the slots that it fills.
@@ -15,40 +34,99 @@ type Matching {
   closed_by: List<Size?>,
 }
 
+// The placement is allowed, and `holders` agrees with it.
+spec fn Matching.is_consistent(self, problem: Problem) -> Bool {
+  problem.is_well_formed()
+    and problem.allows(@lot_of)
+    and @holders.size == problem.quantities.size
+    and @closed_by.size == problem.quantities.size
+    and (every lot, slots in @holders { slots.size == copies_used(@lot_of, lot) })
+    and (every lot, slots in @holders {
+      every slot: Size {
+        slots.has(slot) == (slot < @lot_of.size and @lot_of[slot] == some(lot))
+      }
+    })
+}
+
 // `wanted_by` has each lot that the search reached, with the slot that would take a copy from it.
 // The search stops at the first lot that has a copy to spare.
 type Search { wanted_by: Map<Size, Size>, spare: Size? }
 
+// Each lot is open and fits the slot that wants it, which is `start` or holds another of the lots.
+spec fn Matching.leads_back(
+  self,
+  problem: Problem,
+  wanted_by: Map<Size, Size>,
+  start: Size,
+) -> Bool {
+  every lot, slot in wanted_by {
+    lot < @closed_by.size
+      and @closed_by[lot] is none
+      and @is_reached(wanted_by, start, slot)
+      and slot < problem.candidates.size
+      and problem.candidates[slot].has(lot)
+  }
+}
+
+spec fn Matching.is_reached(self, wanted_by: Map<Size, Size>, start: Size, slot: Int) -> Bool {
+  0 <= slot < @lot_of.size
+    and (slot == start or (@lot_of[slot] is some(held) and wanted_by.has(held)))
+}
+
 // Returns the lot that fills each slot, or none for a slot that stays empty.
 pub fn assign(problem: Problem) -> List<Size?> {
+  proved require problem.is_well_formed()
+  claim result.size == problem.candidates.size and problem.allows(result)
+
   var matching = Matching {
     lot_of: [],
     holders: List.filled(problem.quantities.size, Set<Size>()),
     closed_by: List.filled(problem.quantities.size, none),
   }
 
-  for _ in 0..problem.candidates.size { matching.add_slot(problem) }
+  for slot in 0..problem.candidates.size {
+    invariant matching.lot_of.size == slot and matching.is_consistent(problem)
+
+    matching.add_slot(problem)
+  }
 
   matching.lot_of
 }
 
 // Adds the problem's next slot, and fills it if that can be done without emptying another.
 fn Matching.add_slot(edit self, problem: Problem) {
+  proved require @is_consistent(problem), @lot_of.size < problem.candidates.size
+  claim @is_consistent(problem), @lot_of.size == old @lot_of.size + 1
+
   slot = @lot_of.size
   @lot_of.push(none)
+  prove @is_consistent(problem)
   search = @search(problem, slot)
   match search.spare {
-    some(lot) => @shift_copies(search.wanted_by, lot)
+    some(lot) => @shift_copies(problem, search.wanted_by, slot, lot)
     none => for lot, _ in search.wanted_by { @closed_by[lot] = slot }
   }
 }
 
 // Looks for a spare copy that fits `start`, or that fits a slot whose copy does, and so on.
 fn Matching.search(self, problem: Problem, start: Size) -> Search {
+  proved require @is_consistent(problem), start < @lot_of.size
+  claim @leads_back(problem, result.wanted_by, start)
+  claim if result.spare is some(lot) {
+    result.wanted_by.has(lot) and @holders[lot].size < problem.quantities[lot]
+  }
+
   var wanted_by = Map<Size, Size>(), queue: List<Size> = [start], done = 0
   while done < queue.size {
+    invariant @leads_back(problem, wanted_by, start)
+    invariant every queued in queue { @is_reached(wanted_by, start, queued) }
+
     slot = queue[done]
     for lot in problem.candidates[slot] {
+      invariant @leads_back(problem, wanted_by, start)
+      invariant every queued in queue { @is_reached(wanted_by, start, queued) }
+      invariant done < queue.size and queue[done] == slot
+
       if @closed_by[lot] is not none or wanted_by.has(lot) { continue }
       wanted_by[lot] = slot
       if @holders[lot].size < problem.quantities[lot] { return Search { wanted_by, spare: lot } }
@@ -63,13 +141,36 @@ fn Matching.search(self, problem: Problem, start: Size) -> Search {
 
 // Gives the spare copy to the slot that wants it, and that slot's old copy to the next, until one
 // goes to the slot that was empty.
-fn Matching.shift_copies(edit self, wanted_by: Map<Size, Size>, spare: Size) {
+fn Matching.shift_copies(
+  edit self,
+  problem: Problem,
+  wanted_by: Map<Size, Size>,
+  start: Size,
+  spare: Size,
+) {
+  proved require @is_consistent(problem), @leads_back(problem, wanted_by, start)
+  proved require start < @lot_of.size, @lot_of[start] is none
+  proved require wanted_by.has(spare), @holders[spare].size < problem.quantities[spare]
+  claim @is_consistent(problem), @lot_of.size == old @lot_of.size
+
   var lot = spare
-  loop { lot = @move(wanted_by[lot], lot) else return }
+  loop {
+    invariant @is_consistent(problem), @lot_of.size == old @lot_of.size
+    invariant @leads_back(problem, wanted_by, start), @lot_of[start] is none
+    invariant wanted_by.has(lot), @holders[lot].size < problem.quantities[lot]
+
+    lot = @move(problem, wanted_by[lot], lot) else return
+  }
 }
 
 // Fills the slot from this lot, and returns the lot that gets a copy back.
-fn Matching.move(edit self, slot: Size, lot: Size) -> Size? {
+fn Matching.move(edit self, problem: Problem, slot: Size, lot: Size) -> Size? {
+  proved require @is_consistent(problem), slot < @lot_of.size, problem.candidates[slot].has(lot)
+  proved require @holders[lot].size < problem.quantities[lot]
+  claim @is_consistent(problem)
+  claim result == (old @lot_of)[slot], @lot_of == (old @lot_of).with_item_at(slot, some(lot))
+  claim if result is some(freed) { @holders[freed].size < problem.quantities[freed] }
+
   previous = @lot_of[slot]
   if previous is some(freed) { @holders[freed].swap_remove(slot) }
   @holders[lot].add(slot)
