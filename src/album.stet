@@ -1,5 +1,5 @@
 // Places a collection's copies in a catalog's slots.
-import ./matching { copies_used }
+import ./matching { copies_used, filled_count }
 import ./stamps { Lot, Slot }
 
 pub type Album {
@@ -9,6 +9,14 @@ pub type Album {
 }
   claim is_placement(@lots, @slots, @lot_of)
 
+  // No other placement fills more mandatory slots, or more slots in all.
+  claim every other: List<Size?> {
+    if is_placement(@lots, @slots, other) {
+      mandatory_filled(@slots, other) <= mandatory_filled(@slots, @lot_of)
+        and filled_count(other) <= filled_count(@lot_of)
+    }
+  }
+
 // Each slot is empty or has a copy that fits it, and no lot fills more slots than it has copies.
 pub spec fn is_placement(lots: [Lot], slots: [Slot], lot_of: [Size?]) -> Bool {
   lot_of.size == slots.size
@@ -16,6 +24,11 @@ pub spec fn is_placement(lots: [Lot], slots: [Slot], lot_of: [Size?]) -> Bool {
       if filler is some(lot) { lot < lots.size and lots[lot].fits(slots[at]) }
     })
     and (every at, lot in lots { copies_used(lot_of, at) <= lot.quantity })
+}
+
+pub spec fn mandatory_filled(slots: [Slot], lot_of: [Size?]) -> Int {
+  range_list(0, slots.size)
+    .count(at => not slots[at].is_optional and lot_of.get(at) is some(some(_)))
 }
 
 pub fn Album.new(take lots: List<Lot>, take slots: List<Slot>) -> Album {
@@ -27,7 +40,36 @@ pub fn Album.new(take lots: List<Lot>, take slots: List<Slot>) -> Album {
     quantities: lots.map(lot => lot.quantity),
   }
 
-  Album { lots, slots, lot_of: matching.assign(problem) }
+  lot_of = matching.assign(problem)
+
+  // The mandatory slots come first, and the matching fills as many as it can of any first slots.
+  spec mandatory = slots.find_where(slot => slot.is_optional) else slots.size
+  prove every at, slot in slots { slot.is_optional == (at >= mandatory) }
+  prove every other: List<Size?> {
+    if is_placement(lots, slots, other) {
+      mandatory_filled(slots, other) <= mandatory_filled(slots, lot_of)
+        and filled_count(other) <= filled_count(lot_of)
+    }
+  } by {
+    prove problem.allows(other)
+    prove filled_count(other[..mandatory]) <= filled_count(lot_of[..mandatory])
+    prove filled_count(other[..slots.size]) <= filled_count(lot_of[..slots.size])
+    mandatory_come_first(slots, other, mandatory)
+    mandatory_come_first(slots, lot_of, mandatory)
+  }
+
+  Album { lots, slots, lot_of }
+}
+
+proof fn mandatory_come_first(slots: [Slot], lot_of: [Size?], mandatory: Int) {
+  require lot_of.size == slots.size, 0 <= mandatory <= slots.size
+  require every at, slot in slots { slot.is_optional == (at >= mandatory) }
+  claim mandatory_filled(slots, lot_of) == filled_count(lot_of[..mandatory])
+
+  prove every end in 0..=slots.size {
+    range_list(0, end).count(at => not slots[at].is_optional and lot_of.get(at) is some(some(_)))
+      == filled_count(lot_of[..min(end, mandatory)])
+  }
 }
 
 // When there aren't enough copies, the lower rank wins, and then the earlier line of the catalog.

@@ -1,6 +1,7 @@
 // Shares out lots of copies among slots, both known here only by their positions. It's a maximum
 // bipartite matching by augmenting paths. Slots are filled in order, and a filled slot may swap its
 // copy for another but is never emptied, so the earlier slot wins when there isn't enough for both.
+part proofs/matching
 
 pub data Problem {
   candidates: List<List<Size>>,  // For each slot, the lots that fit it.
@@ -26,6 +27,8 @@ pub spec fn copies_used(lot_of: [Size?], lot: Int) -> Int {
   lot_of.count(filler => filler is some(used) and used == lot)
 }
 
+pub spec fn filled_count(lot_of: [Size?]) -> Int { lot_of.count(filler => filler is not none) }
+
 type Matching {
   lot_of: List<Size?>,       // For each slot so far, the lot that fills it.
   holders: List<Set<Size>>,  // For each lot, the slots that it fills.
@@ -46,6 +49,29 @@ spec fn Matching.is_consistent(self, problem: Problem) -> Bool {
         slots.has(slot) == (slot < @lot_of.size and @lot_of[slot] == some(lot))
       }
     })
+}
+
+// Nothing is to be gained from a closed lot. It's used up, by earlier slots that have only closed
+// lots to turn to, and an empty slot has only closed lots too.
+spec fn Matching.is_settled(self, problem: Problem) -> Bool {
+  (every lot, closer in @closed_by {
+    if closer is some(slot) {
+      slot < @lot_of.size and @holders[lot].size == problem.quantities[lot]
+    }
+  }) and (every slot in 0..@lot_of.size { @is_slot_settled(problem, slot) })
+}
+
+spec fn Matching.is_slot_settled(self, problem: Problem, slot: Int) -> Bool {
+  match @lot_of[slot] {
+    none => @are_closed(problem.candidates[slot], slot)
+    some(lot) => if @closed_by[lot] is some(closer) {
+      slot < closer and @are_closed(problem.candidates[slot], closer)
+    }
+  }
+}
+
+spec fn Matching.are_closed(self, lots: [Size], latest: Int) -> Bool {
+  every lot in lots { @closed_by[lot] is some(closer) and closer <= latest }
 }
 
 // `wanted_by` has each lot that the search reached, with the slot that would take a copy from it.
@@ -73,10 +99,54 @@ spec fn Matching.is_reached(self, wanted_by: Map<Size, Size>, start: Size, slot:
     and (slot == start or (@lot_of[slot] is some(held) and wanted_by.has(held)))
 }
 
+spec fn Matching.has_tried(self, wanted_by: Map<Size, Size>, lots: [Size]) -> Bool {
+  every lot in lots { @closed_by[lot] is not none or wanted_by.has(lot) }
+}
+
+// Each lot that was reached is used up, and the slots that hold its copies are in the queue.
+spec fn Matching.has_queued(
+  self,
+  problem: Problem,
+  wanted_by: Map<Size, Size>,
+  queue: [Size],
+) -> Bool {
+  (every lot, _ in wanted_by { @holders[lot].size == problem.quantities[lot] })
+    and (every slot, filler in @lot_of {
+      if filler is some(lot) and wanted_by.has(lot) { queue.has(slot) }
+    })
+}
+
+// Apart from `start`, slots have only moved among the lots that the search reached.
+spec fn Matching.only_shifted(
+  self,
+  before: Matching,
+  wanted_by: Map<Size, Size>,
+  start: Size,
+) -> Bool {
+  @closed_by == before.closed_by
+    and (every lot, slots in @holders {
+      wanted_by.has(lot) or slots.size == before.holders[lot].size
+    })
+    and (every slot, filler in @lot_of {
+      slot == start
+        or filler == before.lot_of[slot]
+        or (filler is some(lot) and wanted_by.has(lot) and before.lot_of[slot] is not none)
+    })
+}
+
 // Returns the lot that fills each slot, or none for a slot that stays empty.
 pub fn assign(problem: Problem) -> List<Size?> {
   proved require problem.is_well_formed()
   claim result.size == problem.candidates.size and problem.allows(result)
+
+  // No placement fills more of the first `count` slots, whatever `count` is.
+  claim every other: List<Size?> {
+    if other.size == result.size and problem.allows(other) {
+      every count in 0..=result.size {
+        filled_count(other[..count]) <= filled_count(result[..count])
+      }
+    }
+  }
 
   var matching = Matching {
     lot_of: [],
@@ -87,7 +157,23 @@ pub fn assign(problem: Problem) -> List<Size?> {
   for slot in 0..problem.candidates.size {
     invariant matching.lot_of.size == slot and matching.is_consistent(problem)
 
+    invariant matching.is_settled(problem)
+
     matching.add_slot(problem)
+  }
+
+  prove every other: List<Size?> {
+    if other.size == matching.lot_of.size and problem.allows(other) {
+      every count in 0..=other.size {
+        filled_count(other[..count]) <= filled_count(matching.lot_of[..count])
+      }
+    }
+  } by {
+    prove every count in 0..=other.size {
+      filled_count(other[..count]) <= filled_count(matching.lot_of[..count])
+    } by {
+      settled_is_best(matching, problem, other, count)
+    }
   }
 
   matching.lot_of
@@ -96,7 +182,8 @@ pub fn assign(problem: Problem) -> List<Size?> {
 // Adds the problem's next slot, and fills it if that can be done without emptying another.
 fn Matching.add_slot(edit self, problem: Problem) {
   proved require @is_consistent(problem), @lot_of.size < problem.candidates.size
-  claim @is_consistent(problem), @lot_of.size == old @lot_of.size + 1
+  proved require @is_settled(problem)
+  claim @is_consistent(problem), @is_settled(problem), @lot_of.size == old @lot_of.size + 1
 
   slot = @lot_of.size
   @lot_of.push(none)
@@ -104,7 +191,24 @@ fn Matching.add_slot(edit self, problem: Problem) {
   search = @search(problem, slot)
   match search.spare {
     some(lot) => @shift_copies(problem, search.wanted_by, slot, lot)
-    none => for lot, _ in search.wanted_by { @closed_by[lot] = slot }
+    none => close(edit @closed_by, search.wanted_by, slot)
+  }
+}
+
+fn close(edit closed_by: List<Size?>, wanted_by: Map<Size, Size>, slot: Size) {
+  claim closed_by.size == old closed_by.size
+  claim every lot, closer in closed_by {
+    closer == if wanted_by.has(lot) { some(slot) } else { (old closed_by)[lot] }
+  }
+
+  for lot, _ in wanted_by {
+    invariant closed_by.size == old closed_by.size
+    invariant every at, closer in closed_by {
+      closer
+        == if wanted_by.has(at) and not _rest.has(at) { some(slot) } else { (old closed_by)[at] }
+    }
+
+    closed_by[lot] = slot
   }
 }
 
@@ -116,13 +220,29 @@ fn Matching.search(self, problem: Problem, start: Size) -> Search {
     result.wanted_by.has(lot) and @holders[lot].size < problem.quantities[lot]
   }
 
+  // If it finds none, it has tried every lot that could have helped.
+  claim if result.spare is none {
+    (every lot, _ in result.wanted_by { @holders[lot].size == problem.quantities[lot] })
+      and (every slot in 0..@lot_of.size {
+        if @is_reached(result.wanted_by, start, slot) {
+          @has_tried(result.wanted_by, problem.candidates[slot])
+        }
+      })
+  }
+
   var wanted_by = Map<Size, Size>(), queue: List<Size> = [start], done = 0
   while done < queue.size {
     invariant @leads_back(problem, wanted_by, start)
     invariant every queued in queue { @is_reached(wanted_by, start, queued) }
 
+    invariant queue.has(start), @has_queued(problem, wanted_by, queue), 0 <= done <= queue.size
+    invariant every at in 0..done { @has_tried(wanted_by, problem.candidates[queue[at]]) }
+
     slot = queue[done]
-    for lot in problem.candidates[slot] {
+    for tried, lot in problem.candidates[slot] {
+      invariant queue.has(start), @has_queued(problem, wanted_by, queue)
+      invariant every at in 0..done { @has_tried(wanted_by, problem.candidates[queue[at]]) }
+      invariant @has_tried(wanted_by, problem.candidates[slot][..tried])
       invariant @leads_back(problem, wanted_by, start)
       invariant every queued in queue { @is_reached(wanted_by, start, queued) }
       invariant done < queue.size and queue[done] == slot
@@ -152,9 +272,12 @@ fn Matching.shift_copies(
   proved require start < @lot_of.size, @lot_of[start] is none
   proved require wanted_by.has(spare), @holders[spare].size < problem.quantities[spare]
   claim @is_consistent(problem), @lot_of.size == old @lot_of.size
+  claim @lot_of[start] is some(lot) and wanted_by.has(lot)
+  claim @only_shifted(old self, wanted_by, start)
 
   var lot = spare
   loop {
+    invariant @only_shifted(old self, wanted_by, start)
     invariant @is_consistent(problem), @lot_of.size == old @lot_of.size
     invariant @leads_back(problem, wanted_by, start), @lot_of[start] is none
     invariant wanted_by.has(lot), @holders[lot].size < problem.quantities[lot]
