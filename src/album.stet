@@ -17,6 +17,20 @@ pub type Album {
     }
   }
 
+  // She's never sent to buy a stamp that she has to spare.
+  claim every at, slot in @slots {
+    if @lot_of[at] is none { not has_spare(@lots, @lot_of, slot) }
+  }
+
+  // If she's sent to buy one that she owns, her copy is in a slot that no spare copy would fill.
+  claim every empty, wanted in @slots {
+    every holder, filler in @lot_of {
+      if @lot_of[empty] is none and filler is some(lot) and @lots[lot].fits(wanted) {
+        not has_spare(@lots, @lot_of, @slots[holder]) and may_beat(@slots[holder], wanted)
+      }
+    }
+  }
+
 // Each slot is empty or has a copy that fits it, and no lot fills more slots than it has copies.
 pub spec fn is_placement(lots: [Lot], slots: [Slot], lot_of: [Size?]) -> Bool {
   lot_of.size == slots.size
@@ -29,6 +43,21 @@ pub spec fn is_placement(lots: [Lot], slots: [Slot], lot_of: [Size?]) -> Bool {
 pub spec fn mandatory_filled(slots: [Slot], lot_of: [Size?]) -> Int {
   range_list(0, slots.size)
     .count(at => not slots[at].is_optional and lot_of.get(at) is some(some(_)))
+}
+
+pub spec fn has_spare(lots: [Lot], lot_of: [Size?], slot: Slot) -> Bool {
+  any at, lot in lots { lot.fits(slot) and copies_used(lot_of, at) < lot.quantity }
+}
+
+// An optional slot never beats a mandatory one. Between two of a kind, one that accepts any variety
+// never beats one that doesn't.
+pub spec fn may_beat(winner: Slot, loser: Slot) -> Bool {
+  if winner.is_optional != loser.is_optional { return loser.is_optional }
+  accepts_any(loser) or not accepts_any(winner)
+}
+
+pub spec fn accepts_any(slot: Slot) -> Bool {
+  slot.perforation is :whichever and slot.watermark is :whichever
 }
 
 pub fn Album.new(take lots: List<Lot>, take slots: List<Slot>) -> Album {

@@ -23,6 +23,11 @@ pub spec fn Problem.allows(self, lot_of: [Size?]) -> Bool {
     and (every lot, quantity in @quantities { copies_used(lot_of, lot) <= quantity })
 }
 
+// No lot that fits the slot has a copy to spare.
+pub spec fn Problem.are_used_up(self, lot_of: [Size?], slot: Int) -> Bool {
+  every lot in @candidates[slot] { copies_used(lot_of, lot) == @quantities[lot] }
+}
+
 pub spec fn copies_used(lot_of: [Size?], lot: Int) -> Int {
   lot_of.count(filler => filler is some(used) and used == lot)
 }
@@ -144,6 +149,19 @@ pub fn assign(problem: Problem) -> List<Size?> {
     if other.size == result.size and problem.allows(other) {
       every count in 0..=result.size {
         filled_count(other[..count]) <= filled_count(result[..count])
+      }
+    }
+  }
+
+  // An empty slot's lots are used up, by earlier slots that have no spare copy to turn to.
+  claim every empty, filler in result {
+    if filler is none { problem.are_used_up(result, empty) }
+  }
+
+  claim every empty in 0..result.size {
+    every holder, filler in result {
+      if result[empty] is none and filler is some(lot) and problem.candidates[empty].has(lot) {
+        holder < empty and problem.are_used_up(result, holder)
       }
     }
   }
