@@ -81,6 +81,8 @@ pub fn Album.new(take lots: List<Lot>, take slots: List<Slot>) -> Album {
     }
   } by {
     prove problem.allows(other)
+
+    // The matching's claim, for the mandatory slots and then for all of them.
     prove filled_count(other[..mandatory]) <= filled_count(lot_of[..mandatory])
     prove filled_count(other[..slots.size]) <= filled_count(lot_of[..slots.size])
     mandatory_come_first(slots, other, mandatory)

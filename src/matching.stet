@@ -175,6 +175,7 @@ pub fn assign(problem: Problem) -> List<Size?> {
   for slot in 0..problem.candidates.size {
     invariant matching.lot_of.size == slot and matching.is_consistent(problem)
 
+    // This is what shows, at the end, that no other placement does better.
     invariant matching.is_settled(problem)
 
     matching.add_slot(problem)
@@ -205,7 +206,6 @@ fn Matching.add_slot(edit self, problem: Problem) {
 
   slot = @lot_of.size
   @lot_of.push(none)
-  prove @is_consistent(problem)
   search = @search(problem, slot)
   match search.spare {
     some(lot) => @shift_copies(problem, search.wanted_by, slot, lot)
@@ -220,7 +220,6 @@ fn close(edit closed_by: List<Size?>, wanted_by: Map<Size, Size>, slot: Size) {
   }
 
   for lot, _ in wanted_by {
-    invariant closed_by.size == old closed_by.size
     invariant every at, closer in closed_by {
       closer
         == if wanted_by.has(at) and not _rest.has(at) { some(slot) } else { (old closed_by)[at] }

@@ -15,13 +15,9 @@ proof fn settled_is_best(matching: Matching, problem: Problem, other: [Size?], c
   prove every lot in 0..lots {
     if is_closed[lot] { copies_used(theirs, lot) <= copies_used(ours, lot) }
   } by {
-    prove copies_used(theirs, lot) <= copies_used(other, lot)
     prove every slot in count..other.size {
       not (matching.lot_of[slot] is some(used) and used == lot)
     }
-
-    prove copies_used(matching.lot_of[count..], lot) == 0
-    prove copies_used(ours, lot) == copies_used(matching.lot_of, lot)
   }
 
   lot_by_lot(theirs, ours, is_closed, lots)
@@ -54,8 +50,10 @@ proof fn lot_by_lot(theirs: [Size?], ours: [Size?], is_closed: [Bool], end: Int)
 
   if end > 0 {
     lot_by_lot(theirs, ours, is_closed, end - 1)
-    one_more_lot(theirs, is_closed, end - 1)
+
+    // Both sides grow by the last lot's copies.
     one_more_lot(ours, is_closed, end - 1)
+    one_more_lot(theirs, is_closed, end - 1)
   }
 }
 
