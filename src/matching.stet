@@ -42,102 +42,9 @@ type Matching {
   closed_by: List<Size?>,
 }
 
-// The placement is allowed, and `holders` agrees with it.
-spec fn Matching.is_consistent(self, problem: Problem) -> Bool {
-  problem.is_well_formed()
-    and problem.allows(@lot_of)
-    and @holders.size == problem.quantities.size
-    and @closed_by.size == problem.quantities.size
-    and (every lot, slots in @holders { slots.size == copies_used(@lot_of, lot) })
-    and (every lot, slots in @holders {
-      every slot: Size {
-        slots.has(slot) == (slot < @lot_of.size and @lot_of[slot] == some(lot))
-      }
-    })
-}
-
-// Nothing is to be gained from a closed lot. It's used up, by earlier slots that have only closed
-// lots to turn to, and an empty slot has only closed lots too.
-spec fn Matching.is_settled(self, problem: Problem) -> Bool {
-  (every lot, closer in @closed_by {
-    if closer is some(slot) {
-      slot < @lot_of.size and @holders[lot].size == problem.quantities[lot]
-    }
-  }) and (every slot in 0..@lot_of.size { @is_slot_settled(problem, slot) })
-}
-
-spec fn Matching.is_slot_settled(self, problem: Problem, slot: Int) -> Bool {
-  match @lot_of[slot] {
-    none => @are_closed(problem.candidates[slot], slot)
-    some(lot) => if @closed_by[lot] is some(closer) {
-      slot < closer and @are_closed(problem.candidates[slot], closer)
-    }
-  }
-}
-
-spec fn Matching.are_closed(self, lots: [Size], latest: Int) -> Bool {
-  every lot in lots { @closed_by[lot] is some(closer) and closer <= latest }
-}
-
 // `wanted_by` has each lot that the search reached, with the slot that would take a copy from it.
 // The search stops at the first lot that has a copy to spare.
 type Search { wanted_by: Map<Size, Size>, spare: Size? }
-
-// Each lot is open and fits the slot that wants it, which is `start` or holds another of the lots.
-spec fn Matching.leads_back(
-  self,
-  problem: Problem,
-  wanted_by: Map<Size, Size>,
-  start: Size,
-) -> Bool {
-  every lot, slot in wanted_by {
-    lot < @closed_by.size
-      and @closed_by[lot] is none
-      and @is_reached(wanted_by, start, slot)
-      and slot < problem.candidates.size
-      and problem.candidates[slot].has(lot)
-  }
-}
-
-spec fn Matching.is_reached(self, wanted_by: Map<Size, Size>, start: Size, slot: Int) -> Bool {
-  0 <= slot < @lot_of.size
-    and (slot == start or (@lot_of[slot] is some(held) and wanted_by.has(held)))
-}
-
-spec fn Matching.has_tried(self, wanted_by: Map<Size, Size>, lots: [Size]) -> Bool {
-  every lot in lots { @closed_by[lot] is not none or wanted_by.has(lot) }
-}
-
-// Each lot that was reached is used up, and the slots that hold its copies are in the queue.
-spec fn Matching.has_queued(
-  self,
-  problem: Problem,
-  wanted_by: Map<Size, Size>,
-  queue: [Size],
-) -> Bool {
-  (every lot, _ in wanted_by { @holders[lot].size == problem.quantities[lot] })
-    and (every slot, filler in @lot_of {
-      if filler is some(lot) and wanted_by.has(lot) { queue.has(slot) }
-    })
-}
-
-// Apart from `start`, slots have only moved among the lots that the search reached.
-spec fn Matching.only_shifted(
-  self,
-  before: Matching,
-  wanted_by: Map<Size, Size>,
-  start: Size,
-) -> Bool {
-  @closed_by == before.closed_by
-    and (every lot, slots in @holders {
-      wanted_by.has(lot) or slots.size == before.holders[lot].size
-    })
-    and (every slot, filler in @lot_of {
-      slot == start
-        or filler == before.lot_of[slot]
-        or (filler is some(lot) and wanted_by.has(lot) and before.lot_of[slot] is not none)
-    })
-}
 
 // Returns the lot that fills each slot, or none for a slot that stays empty.
 pub fn assign(problem: Problem) -> List<Size?> {
