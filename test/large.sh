@@ -1,0 +1,41 @@
+#!/bin/sh
+# Runs the built program on far more stamps than a collector has, and checks the totals.
+set -eu
+
+expect_total() {
+  "$PROGRAM" mine.csv sets.csv > out
+  total=$(tail -n 1 out)
+  [ "$total" = "In all: missing $1" ] || { echo "expected $1, but got: $total"; exit 1; }
+  rows=$(grep -c '^  GB ' out)
+  [ "$rows" = "$2" ] || { echo "expected $2 stamps on the list, but got $rows"; exit 1; }
+}
+
+start_files() {
+  echo stamp,perforation,watermark,quantity > mine.csv
+  echo set,stamp,description,perforation,watermark,optional > sets.csv
+}
+
+# 100,000 designs with three slots each. She has the rare copy of all, and the common one of half.
+start_files
+awk 'BEGIN {
+  for (n = 0; n < 100000; n++) {
+    print "GB " n ",14,Rare,1" >> "mine.csv"
+    if (n % 2) print "GB " n ",14,Common,1" >> "mine.csv"
+    print "Basic " int(n / 10) ",GB " n ",1d red,14,," >> "sets.csv"
+    print "Special " int(n / 10) ",GB " n ",1d red,,Rare," >> "sets.csv"
+    print "Special " int(n / 10) ",GB " n ",1d red,,,yes" >> "sets.csv"
+  }
+}'
+expect_total '50000 of 200000 mandatory, 100000 of 100000 optional' 150000
+
+# One design in 2,500 varieties, and 5,000 slots that compete for them.
+start_files
+awk 'BEGIN {
+  for (n = 0; n < 2500; n++) {
+    print "GB 1," 10 + n % 50 ",W" int(n / 50) ",1" >> "mine.csv"
+    print "Any " n ",GB 1,1d red,,," >> "sets.csv"
+    if (n % 2) print "Perf " n ",GB 1,1d red," 10 + int(n / 50) ",," >> "sets.csv"
+    else print "Mark " n ",GB 1,1d red,,W" int(n / 50) "," >> "sets.csv"
+  }
+}'
+expect_total '2500 of 5000 mandatory' 2500
