@@ -15,3 +15,18 @@
 4. I'm never sent to buy my rare variety because it was spent on a slot that a spare copy would fill.
 5. Every slot that's left empty is on the list, once, under its set, and nothing else is.
 6. A mistake in my files is reported with its line. I never get a list from half-read files.
+
+## Other rules
+- Spaces at the ends of a cell don't count, and a run of spaces or line breaks inside one is a space.
+- Rows of blank cells are skipped. Any other row needs as many cells as there are headings.
+- Only the first mistake that's found is reported, and the inventory is read first.
+- Set names that differ only in case are one set, whose rows needn't be together. Sets are printed
+  in the order that they first appear.
+- Two identical catalog rows are two slots, and need two copies.
+- `unknown`, `unidentified`, a lone dash and anything with a `?` are unidentified in the inventory,
+  and refused in the catalog. `any` in the inventory is unidentified.
+- `imperforate` and `none` mean `imperf`, and `unwatermarked` and `unwmk` mean no watermark. A
+  gauge may have a decimal comma, or `perf ` before it.
+- An inventory stamp that's in no set is ignored without a message.
+- A missing stamp's hint names at most three of the sets that hold her copies, and counts the rest.
+- Control characters in a file are printed as �.
