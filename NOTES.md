@@ -18,6 +18,7 @@
 
 ## Other rules
 - Spaces at the ends of a cell don't count, and a run of spaces or line breaks inside one is a space.
+- An accented letter is the same whether it was typed as one character or two.
 - Rows of blank cells are skipped. Any other row needs as many cells as there are headings.
 - Only the first mistake that's found is reported, and the inventory is read first.
 - Set names that differ only in case are one set, whose rows needn't be together. Sets are printed

@@ -65,6 +65,12 @@ test "rows of the same stamp add up, and a complete collection gets just the tot
   expect_list("GB 1,,,1\nGB 1,,,1", "A,GB 1,,,,\nB,GB 1,,,,", "In all: missing 0 of 2 mandatory")
 }
 
+test "a stamp is the same whether its accent is typed as one character or two" with scenarios {
+  owned = each("C\u{f4}te 1", "Co\u{302}te 1")
+  listed = each("C\u{f4}te 1", "Co\u{302}te 1")
+  expect_list("{owned},,,1", "A,{listed},,,,", "In all: missing 0 of 1 mandatory")
+}
+
 test "an empty catalog says so" with scenarios {
   expect_list("GB 1,,,1", "", "The catalog has no slots.")
 }

@@ -36,5 +36,16 @@ expect_text err 'sets.csv, line 1: unknown column "set"'
 expect_exit 2 "$PROGRAM" mine.csv missing
 expect_text err 'no such file or folder'
 
+# A list that couldn't be written mustn't pass for a complete one.
+with_output_closed() { "$@" >&-; }
+expect_exit 3 with_output_closed "$PROGRAM" mine.csv sets.csv
+expect_text err 'the list is incomplete'
+
+if [ -c /dev/full ]; then
+  with_disk_full() { "$@" > /dev/full; }
+  expect_exit 3 with_disk_full "$PROGRAM" mine.csv sets.csv
+  expect_text err 'the list is incomplete: "standard output": the disk is full'
+fi
+
 expect_exit 0 "$PROGRAM" --help
 expect_text out usage
