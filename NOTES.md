@@ -22,7 +22,7 @@
 - Rows of blank cells are skipped. Any other row needs as many cells as there are headings.
 - Only the first mistake that's found is reported, and the inventory is read first.
 - Set names that differ only in case are one set, whose rows needn't be together. Sets are printed
-  in the order that they first appear.
+  in the order that they first appear, and spelled as they first appear, in hints too.
 - Two identical catalog rows are two slots, and need two copies.
 - `unknown`, `unidentified`, a lone dash and anything with a `?` are unidentified in the inventory,
   and refused in the catalog. `any` in the inventory is unidentified.

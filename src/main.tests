@@ -61,6 +61,19 @@ test "a missing stamp says where her own copy went, or that one needs identifyin
   expect_list("GB 1,,Star,1\nGB 2,14,,1\nGB 3,,,0", listed, list)
 }
 
+test "a hint names a set once, as its heading does, however its rows spell it" with scenarios {
+  listed = "Reds,GB 2,,,,\nREDS,GB 1,,,,\nreds,GB 1,,,,\nB,GB 1,,,,"
+  list = """
+    B: missing 1 of 1 mandatory
+      Stamp  Description  Perforation  Watermark
+      GB 1                any          any
+          What you own of this is counted in: Reds
+
+    In all: missing 1 of 4 mandatory
+    """
+  expect_list("GB 1,,,2\nGB 2,,,1", listed, list)
+}
+
 test "rows of the same stamp add up, and a complete collection gets just the total" with scenarios {
   expect_list("GB 1,,,1\nGB 1,,,1", "A,GB 1,,,,\nB,GB 1,,,,", "In all: missing 0 of 2 mandatory")
 }

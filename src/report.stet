@@ -14,7 +14,7 @@ pub fn want_list(album: Album) -> Text {
   var text = ""
   for set, slots in by_set(album.slots) {
     wanted = missing_by_set.get(set) else continue
-    text.add("{slots[0].listing.set}: missing {tally(wanted, slots)}\n")
+    text.add("{set}: missing {tally(wanted, slots)}\n")
     for line in stamp_lines(wanted, hints) { text.add("  {line}\n") }
     text.add("\n")
   }
@@ -29,7 +29,7 @@ pub fn want_list(album: Album) -> Text {
 }
 
 fn by_set(slots: [Slot]) -> Map<Text, List<Slot>> {
-  slots.sorted_by(slot => slot.listing.line).group_by(slot => unicode.name_key(slot.listing.set))
+  slots.sorted_by(slot => slot.listing.line).group_by(slot => slot.listing.set)
 }
 
 // Returns, for example, "2 of 5 mandatory, 0 of 1 optional".

@@ -1,5 +1,6 @@
 // Reads the inventory and the catalog, which are CSV files with a row of headings.
 import csv
+import unicode
 import ./notation { Feature, tidy }
 import ./stamps { Demand, Listing, Lot, Slot }
 
@@ -26,6 +27,7 @@ pub fn read_inventory(text: Str) -> List<Lot> {
 }
 
 pub fn read_catalog(text: Str) -> List<Slot> {
+  var set_names = Map<Text, Text>()
   read_rows(text, catalog_columns).map(row => Slot {
     stamp: row.required("stamp"),
     perforation: row.demand(:perforation),
@@ -33,12 +35,17 @@ pub fn read_catalog(text: Str) -> List<Slot> {
     is_optional: row.is_optional(),
     listing: Listing {
       line: row.line,
-      set: row.required("set"),
+      set: first_spelling(edit set_names, row.required("set")),
       description: row.cell("description"),
       perforation: row.cell("perforation"),
       watermark: row.cell("watermark"),
     },
   })
+}
+
+// Names that differ only in case are one set, so all of its slots get the name of its first row.
+fn first_spelling(edit names: Map<Text, Text>, name: Str) -> Text {
+  names.get_or_insert(unicode.name_key(name), name)
 }
 
 type Row { line: Size, columns: [Text], cells: List<Text> }
