@@ -61,6 +61,27 @@ test "a missing stamp says where her own copy went, or that one needs identifyin
   expect_list("GB 1,,Star,1\nGB 2,14,,1\nGB 3,,,0", listed, list)
 }
 
+test "a hint names only the sets whose copies fit, and at most three of them" with scenarios {
+  listed = """
+    Crowns,GB 1,,,Crown,
+    Others,GB 2,,,Star,
+    A,GB 1,,,Star,
+    B,GB 1,,,Star,
+    C,GB 1,,,Star,
+    D,GB 1,,,Star,
+    E,GB 1,,,Star,
+    """
+  list = """
+    E: missing 1 of 1 mandatory
+      Stamp  Description  Perforation  Watermark
+      GB 1                any          Star
+          What you own of this is counted in: A; B; C; and 1 more
+
+    In all: missing 1 of 7 mandatory
+    """
+  expect_list("GB 1,,Crown,1\nGB 2,,Star,1\nGB 1,14,Star,2\nGB 1,16,Star,2", listed, list)
+}
+
 test "a hint names a set once, as its heading does, however its rows spell it" with scenarios {
   listed = "Reds,GB 2,,,,\nREDS,GB 1,,,,\nreds,GB 1,,,,\nB,GB 1,,,,"
   list = """

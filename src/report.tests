@@ -6,19 +6,23 @@ type Trait = blank | first | second
 type Quantity = Int where 0 <= it <= 2
 data Variety { is_other_stamp: Bool, perforation: Trait, watermark: Trait }
 data Owned { variety: Variety, quantity: Quantity }
-data Listed { variety: Variety, is_in_second_set: Bool, is_optional: Bool }
+type SetName = reds | blues | greens
+data Listed { variety: Variety, set: SetName, is_in_capitals: Bool, is_optional: Bool }
 
-fn Trait.spelled(self, first: Str, second: Str) -> Text {
+fn Trait.spelled(self, blank: Str, first: Str, second: Str) -> Text {
   match self {
-    :blank => ""
+    :blank => blank
     :first => first
     :second => second
   }
 }
 
-fn Variety.cells(self) -> Text {
-  stamp = if @is_other_stamp { "12A" } else { "12a" }
-  "{stamp},{@perforation.spelled("14", "14x15")},{@watermark.spelled("Star", "none")}"
+fn Variety.cells(self, blank: Str) -> List<Text> {
+  [
+    if @is_other_stamp { "12A" } else { "12a" },
+    @perforation.spelled(blank, "14", "14x15"),
+    @watermark.spelled(blank, "Star", "none"),
+  ]
 }
 
 fn Variety.accepts(self, owned: Variety) -> Bool {
@@ -27,8 +31,20 @@ fn Variety.accepts(self, owned: Variety) -> Bool {
     and (@watermark == :blank or @watermark == owned.watermark)
 }
 
-fn Listed.set(self) -> Str {
-  if @is_in_second_set { "A" } else { "B" }
+// What she might find if she examined a copy.
+fn Trait.outcomes(self) -> List<Trait> {
+  if self == :blank { [:first, :second] } else { [self] }
+}
+
+fn Variety.could_turn_out_to_accept(self, owned: Variety) -> Bool {
+  not @accepts(owned) and owned.perforation.outcomes().any(perforation => {
+    owned.watermark.outcomes()
+      .any(watermark => @accepts(Variety { ..owned, perforation, watermark }))
+  })
+}
+
+fn Listed.set_cell(self) -> Text {
+  if @is_in_capitals { @set.name.upper_ascii() } else { @set.name }
 }
 
 // Returns the slots that are filled, for each way of placing the copies in the slots from `at` on.
@@ -62,40 +78,122 @@ fn precedence(slot: Listed, at: Int) -> (Bool, Int, Int) {
   (slot.is_optional, blanks, at)
 }
 
-// Each slot's description is # and its position. Returns those of the list, each after its set.
-fn entries(list: Str) -> List<Text> {
-  var found = List<Text>(), set = ""
-  for line in list.lines() {
-    if not line.starts_with(" ") { set = line.cut(':').0 }
-    for word in line.words() {
-      if word.starts_with("#") { found.push("{set} {word}") }
-    }
+// Returns each way to fill just these slots, as the lot that each slot's copy comes from.
+fn sources(edit owned: List<Owned>, listed: [Listed], filled: [Int]) -> List<List<Int>> {
+  at = filled.first() else return [[]]
+  var ways = List<List<Int>>()
+  for lot in 0..owned.size {
+    if owned[lot].quantity == 0 or not listed[at].variety.accepts(owned[lot].variety) { continue }
+    owned[lot].quantity -= 1
+    for rest in sources(edit owned, listed, filled[1..]) { ways.push([lot] + rest) }
+    owned[lot].quantity += 1
   }
 
-  found
+  ways
 }
 
-test "the list has just the slots that the best placement leaves empty" (
-  owned: [Owned; 4],
-  listed: [Listed; 7],
-) {
+// The slot at `filled[n]` has a copy from the lot at `source[n]`.
+data Model { owned: List<Owned>, listed: List<Listed>, filled: List<Int>, source: List<Int> }
+
+fn Model.slots(self) -> List<Int> { List.filled_by(@listed.size, at => at) }
+
+fn Model.set_name(self, at: Int) -> Text {
+  first = @listed.first_where(slot => slot.set == @listed[at].set) else panic("`at` is in its set")
+  first.set_cell()
+}
+
+fn Model.tally(self, slots: [Int]) -> Text {
+  empty = slots.filter(at => not @filled.has(at))
+  optional = slots.count(at => @listed[at].is_optional)
+  empty_optional = empty.count(at => @listed[at].is_optional)
+  of_mandatory = "{empty.size - empty_optional} of {slots.size - optional} mandatory"
+  of_optional = "{empty_optional} of {optional} optional"
+  if optional == 0 { return of_mandatory }
+  if optional == slots.size { of_optional } else { "{of_mandatory}, {of_optional}" }
+}
+
+const counted_in = "What you own of this is counted in: "
+
+fn Model.entry(self, at: Int) -> List<Text> {
+  wanted = @listed[at].variety
+  cells = wanted.cells("any")
+  mark = if @listed[at].is_optional { " (optional)" } else { "" }
+  var lines: List<Text> = ["{cells[0]} #{at} {cells[1]} {cells[2]}{mark}"], rivals = Set<Text>()
+  for n, lot in @source {
+    if wanted.accepts(@owned[lot].variety) { rivals.add(@set_name(@filled[n])) }
+  }
+
+  if not rivals.is_empty() {
+    lines.push("{counted_in}{rivals.keys().sorted().join("; ")}")
+  }
+
+  if @owned.any(lot => lot.quantity > 0 and wanted.could_turn_out_to_accept(lot.variety)) {
+    lines.push("Check before buying: a copy that you haven't fully identified could be this.")
+  }
+
+  lines
+}
+
+fn Model.lines(self) -> List<Text> {
+  var lines = List<Text>()
+  for set in Set.of(@listed.map(slot => slot.set)) {
+    slots = @slots().filter(at => @listed[at].set == set)
+    empty = slots.filter(at => not @filled.has(at))
+    if empty.is_empty() { continue }
+    lines.push("{@set_name(slots[0])}: missing {@tally(slots)}")
+    lines.push("Stamp Description Perforation Watermark")
+    for at in empty { lines.append(@entry(at)) }
+    lines.push("")
+  }
+
+  lines + ["In all: missing {@tally(@slots())}"]
+}
+
+// Leaves out what the model has no say in: the spacing, and the order of the sets in a hint.
+fn plain(line: Str) -> Text {
+  spaced = line.words().list().join(" ")
+  sets = spaced.strip_prefix(counted_in) else return spaced
+  "{counted_in}{sets.split_text("; ").list().sorted().join("; ")}"
+}
+
+fn expect_model(take owned: List<Owned>, listed: List<Listed>) {
   var inventory = "stamp,perforation,watermark,quantity\n"
-  for lot in owned { inventory.add("{lot.variety.cells()},{lot.quantity}\n") }
+  for lot in owned {
+    inventory.add("{lot.variety.cells("").join(",")},{lot.quantity}\n")
+  }
 
   var catalog = "set,stamp,perforation,watermark,optional,description\n"
   for at, slot in listed {
     optional = if slot.is_optional { "yes" } else { "" }
-    catalog.add("{slot.set()},{slot.variety.cells()},{optional},#{at}\n")
-  }
-
-  filled = best_way(owned.map(lot => lot), listed)
-  var expected = List<Text>()
-  for set in Set.of(listed.map(slot => copy slot.set())) {
-    for at, slot in listed {
-      if slot.set() == set and not filled.has(at) { expected.push("{set} #{at}") }
-    }
+    catalog.add("{slot.set_cell()},{slot.variety.cells("").join(",")},{optional},#{at}\n")
   }
 
   album = Album(sheets.read_inventory(inventory), sheets.read_catalog(catalog))
-  expect entries(want_list(album)) == expected
+  printed = want_list(album).lines().map(plain)
+
+  // The rules settle which slots are filled, but not always by which copy, and a hint shows that.
+  filled = best_way(owned, listed)
+  allowed = sources(edit owned, listed, filled)
+    .map(source => Model { owned, listed, filled, source }.lines())
+  expect printed == (allowed.first_where(lines => lines == printed) else allowed[0])
+}
+
+test "the list, with its totals and hints, is that of a best placement" (
+  owned: [Owned; 4],
+  listed: [Listed; 7],
+) {
+  expect_model(owned.map(lot => lot), listed.map(slot => slot))
+}
+
+test "and so it is when every slot competes for the same stamp" (
+  owned: [Owned; 3],
+  listed: [Listed; 6],
+) {
+  expect_model(
+    owned.map(lot => Owned { ..lot, variety: Variety { ..lot.variety, is_other_stamp: false } }),
+    listed.map(slot => Listed {
+      ..slot,
+      variety: Variety { ..slot.variety, is_other_stamp: false },
+    }),
+  )
 }
