@@ -29,9 +29,9 @@ Complete sets are left out. The exit code is 0 for a list, 1 for a mistake in a 
 command line or a file that can't be read, and 3 if the list couldn't be written.
 
 ## The two files
-Both are CSV in UTF-8, separated by commas, semicolons or tabs. The first row has all of the headings
-below, in any order. A column is ignored if its heading is blank or begins with "note". Any other
-heading is refused.
+Both are CSV in UTF-8, separated by commas, semicolons, tabs or bars. The first row has all of the
+headings below, in any order. A column is ignored if its heading is blank or begins with "note". Any
+other heading is refused.
 
 | [Inventory](example/inventory.csv) | |
 |-|-|

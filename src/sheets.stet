@@ -89,7 +89,7 @@ fn Row.is_optional(self) -> Bool {
 
 // Returns the rows below the headings, each with its cells tidied and in the order of `columns`.
 fn read_rows(text: Str, columns: [Text]) -> List<Row> {
-  var reader = csv.reader(text, csv.guess_separator(text)), rows = List<Row>()
+  var reader = csv.reader(text, find_separator(text, columns)), rows = List<Row>()
   headings = next_cells(edit reader) else List<Text>()
   positions = find_columns(headings.map(heading => heading.lower_ascii()), columns, reader.line)
   while next_cells(edit reader) is some(cells) {
@@ -103,6 +103,22 @@ fn read_rows(text: Str, columns: [Text]) -> List<Row> {
   }
 
   rows
+}
+
+const separators: List<csv.Separator> = [',', ';', '\t', '|']
+
+// The headings decide. A guess from the rows can be misled by a blank or a wrong one, and then a
+// good file is refused, or a mistake is blamed on the wrong line.
+fn find_separator(text: Str, columns: [Text]) -> csv.Separator {
+  var best: csv.Separator? = none, most = 0
+  for separator in separators {
+    var reader = csv.reader(text, separator)
+    headings = (next_cells(edit reader) catch _ { none }) else continue
+    known = headings.count(heading => columns.has(heading.lower_ascii()))
+    if known > most { (best, most) = (separator, known) }
+  }
+
+  best else csv.guess_separator(text)
 }
 
 // Skips rows of blank cells, which is how a spreadsheet saves an empty row.

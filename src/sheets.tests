@@ -42,6 +42,16 @@ test "a spreadsheet's file is read, with its columns in any order" {
     == read_inventory("{inventory_headings}GB 8,14,Star,2")
 }
 
+test "the separator is that of the headings, whatever the other rows hold" {
+  headings = "stamp;perforation;watermark;quantity\n"
+  expect inventory_mistake("  \n{headings}") == "accepted"
+  expect inventory_mistake("{headings}GB 1 14 Star 1\nGB 2, mint;;;1\nGB 3, used;;;1")
+    == "2: this row has 1 cell, but there are 4 headings"
+  expect inventory_mistake("  \nstamp;perforation;watermark;qty")
+    .starts_with("2: unknown column \"qty\"")
+  expect inventory_mistake(headings.replace(";", "|")) == "accepted"
+}
+
 test "wrong headings are refused" {
   advice = "the headings should be stamp, perforation, watermark, quantity and any notes"
   expect inventory_mistake("") == "1: no \"stamp\" column; {advice}"
@@ -81,4 +91,216 @@ test "a damaged file is read or refused, without a panic" (position: u8, damage:
   text = "{catalog_headings}A,GB 1,\"1d, red\",14 x 13 1/2,Star,no\nB,GB 2,,,,yes\n"
   at = Int(position) % text.size
   _ = catalog_mistake("{text[..at]}{damage}{text[at + 1..]}")
+}
+
+// The tests below write a file from drawn rows, in a drawn layout, and so know what it should give.
+table Separator | text: Str {
+  comma         | ","
+  semicolon     | ";"
+  tab           | "\t"
+}
+
+data Layout {
+  separator: Separator,
+  first_column: u8,
+  has_crlf: Bool,
+  has_byte_order_mark: Bool,
+  quotes_every_cell: Bool,
+  ends_last_line: Bool,
+}
+
+// What comes before a row.
+type Gap = no_gap | empty_line | spaces | blank_cells
+
+// Something that's typed in a cell, and what it's read as.
+table Words | typed: Str   | tidied: Str {
+  plain     | "GB 1"       | "GB 1"
+  padded    | " GB  2 "    | "GB 2"
+  commas    | "a, b, c"    | "a, b, c"
+  semicolon | "a; b"       | "a; b"
+  tabbed    | "a\tb"       | "a b"
+  quoted    | "a \"b\""    | "a \"b\""
+  two_lines | "a\n\nb,,,1" | "a b,,,1"
+  hash      | "#3"         | "#3"
+  heading   | "stamp"      | "stamp"
+}
+
+type Sheet { layout: Layout, width: Size, text: Text = "" }
+
+fn Sheet.new(layout: Layout, gap: Gap, headings: [Text]) -> Sheet {
+  var sheet = Sheet { layout, width: headings.size }
+  if layout.has_byte_order_mark { sheet.text.add("\u{feff}") }
+  _ = sheet.add_row(gap, headings)
+  sheet
+}
+
+// Returns the line on which the row starts.
+fn Sheet.add_row(edit self, gap: Gap, cells: [Text]) -> Size {
+  separator = @layout.separator.text
+  match gap {
+    :no_gap => {}
+    :empty_line => @text.add("\n")
+    :spaces => @text.add("  \n")
+    :blank_cells => @text.add("{separator.repeat(@width - 1)}\n")
+  }
+
+  line = @text.count("\n") + 1
+  first = Int(@layout.first_column) % cells.size
+  written = (cells[first..] + cells[..first]).map(cell => @quoted(cell))
+  @text.add("{written.join(separator)}\n")
+  line
+}
+
+fn Sheet.quoted(self, cell: Str) -> Text {
+  needs_quotes = cell.contains(@layout.separator.text) or cell.has('"') or cell.has('\n')
+  if needs_quotes or @layout.quotes_every_cell { "\"{cell.replace("\"", "\"\"")}\"" } else { cell }
+}
+
+fn Sheet.saved(self) -> Text {
+  text = if @layout.ends_last_line { @text[..] } else { @text.trim_suffix("\n") }
+  text.replace("\n", if @layout.has_crlf { "\r\n" } else { "\n" })
+}
+
+data InventoryRow {
+  gap: Gap,
+  stamp: Words,
+  has_gauge: Bool,
+  has_star: Bool,
+  quantity: u8,
+  note: Words,
+}
+
+fn InventoryRow.cells(self) -> List<Text> {
+  [
+    @stamp.typed,
+    if @has_gauge { "12,5" } else { "" },
+    if @has_star { "Star" } else { "?" },
+    "{@quantity}",
+    @note.typed,
+  ]
+}
+
+fn InventoryRow.lot(self) -> Lot {
+  Lot {
+    stamp: @stamp.tidied,
+    perforation: if @has_gauge { :identified("12.5") } else { :unidentified },
+    watermark: if @has_star { :identified("star") } else { :unidentified },
+    quantity: @quantity,
+  }
+}
+
+fn inventory_sheet(layout: Layout, gap: Gap) -> Sheet {
+  Sheet(layout, gap, ["Stamp", "Perforation", "Watermark", "Quantity", "Notes"])
+}
+
+data CatalogRow {
+  gap: Gap,
+  set: Words,
+  stamp: Words,
+  description: Words,
+  has_gauge: Bool,
+  has_star: Bool,
+  is_optional: Bool,
+}
+
+fn CatalogRow.cells(self) -> List<Text> {
+  [
+    @set.typed,
+    @stamp.typed,
+    @description.typed,
+    if @has_gauge { "12,5" } else { "" },
+    if @has_star { "Star" } else { "any" },
+    if @is_optional { "yes" } else { "no" },
+  ]
+}
+
+fn CatalogRow.slot(self, line: Size) -> Slot {
+  Slot {
+    stamp: @stamp.tidied,
+    perforation: if @has_gauge { :exactly("12.5") } else { :whichever },
+    watermark: if @has_star { :exactly("star") } else { :whichever },
+    is_optional: @is_optional,
+    listing: Listing {
+      line,
+      set: @set.tidied,
+      description: @description.tidied,
+      perforation: @cells()[3],
+      watermark: @cells()[4],
+    },
+  }
+}
+
+fn catalog_sheet(layout: Layout, gap: Gap) -> Sheet {
+  Sheet(layout, gap, ["Set", "Stamp", "Description", "Perforation", "Watermark", "Optional"])
+}
+
+test "every row of a drawn inventory is exactly one lot" (
+  layout: Layout,
+  gap: Gap,
+  rows: List<InventoryRow>,
+) {
+  var sheet = inventory_sheet(layout, gap)
+  written = rows + rows  // Identical rows each count.
+  for row in written { _ = sheet.add_row(row.gap, row.cells()) }
+  expect read_inventory(sheet.saved()) == written.map(row => row.lot())
+}
+
+test "every row of a drawn catalog is exactly one slot, which knows its line" (
+  layout: Layout,
+  gap: Gap,
+  rows: List<CatalogRow>,
+) {
+  var sheet = catalog_sheet(layout, gap), slots = List<Slot>()
+  for row in rows + rows { slots.push(row.slot(sheet.add_row(row.gap, row.cells()))) }
+  expect read_catalog(sheet.saved()) == slots
+}
+
+type Slip = lost_cell | extra_cell | blank_first_cell | bad_value | stray_quote
+
+// Adds a row that has a slip in it, and returns its line. The cell at `strict` can't be "maybe".
+fn Sheet.add_wrong_row(
+  edit self,
+  gap: Gap,
+  take cells: List<Text>,
+  slip: Slip,
+  strict: Int,
+) -> Size {
+  match slip {
+    :lost_cell => cells.truncate(cells.size - 1)
+    :extra_cell => cells.push("1")
+    :blank_first_cell => cells[0] = " "
+    :bad_value => cells[strict] = "maybe"
+    :stray_quote => {
+      @text.add("GB 1\"")
+      return @add_row(:no_gap, cells)
+    }
+  }
+
+  @add_row(gap, cells)
+}
+
+test "a wrong row anywhere in a drawn inventory is refused, with its line" (
+  layout: Layout,
+  above: List<InventoryRow>,
+  wrong: InventoryRow,
+  below: List<InventoryRow>,
+) {
+  var sheet = inventory_sheet(layout, wrong.gap)
+  for row in above { _ = sheet.add_row(row.gap, row.cells()) }
+  line = sheet.add_wrong_row(wrong.gap, wrong.cells(), each(Slip.all), 3)
+  for row in below { _ = sheet.add_row(row.gap, row.cells()) }
+  expect inventory_mistake(sheet.saved()).cut(':').0 == "{line}"
+}
+
+test "a wrong row anywhere in a drawn catalog is refused, with its line" (
+  layout: Layout,
+  above: List<CatalogRow>,
+  wrong: CatalogRow,
+  below: List<CatalogRow>,
+) {
+  var sheet = catalog_sheet(layout, wrong.gap)
+  for row in above { _ = sheet.add_row(row.gap, row.cells()) }
+  line = sheet.add_wrong_row(wrong.gap, wrong.cells(), each(Slip.all), 5)
+  for row in below { _ = sheet.add_row(row.gap, row.cells()) }
+  expect catalog_mistake(sheet.saved()).cut(':').0 == "{line}"
 }
