@@ -21,6 +21,7 @@
 - An accented letter is the same whether it was typed as one character or two.
 - Rows of blank cells are skipped. Any other row needs as many cells as there are headings.
 - Only the first mistake that's found is reported, and the inventory is read first.
+- A file that isn't UTF-8 counts as one that can't be read, and the message gives its first such line.
 - Set names that differ only in case are one set, whose rows needn't be together. Sets are printed
   in the order that they first appear, and spelled as they first appear, in hints too.
 - Two identical catalog rows are two slots, and need two copies.

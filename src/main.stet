@@ -17,10 +17,20 @@ Options is cli.Cli { inventory as "INVENTORY", catalog as "CATALOG" }
 data Failure { exit_code: u8, message: Text }
 
 fn load<T: Owned>(file: cli.File, parse: fn(Str) -> T fails sheets.Mistake) -> T {
-  text = io.read_text(file.path()) catch e { fail Failure { exit_code: 2, message: e.unquoted() } }
+  contents = io.read(file.path()) catch e { fail Failure { exit_code: 2, message: e.unquoted() } }
+  text = contents.utf8() else {
+    line = first_garbled_line(contents)
+    fail Failure { exit_code: 2, message: "{file.path()}, line {line}: it isn't UTF-8 text" }
+  }
+
   parse(text) catch mistake {
     fail Failure { exit_code: 1, message: "{file.path()}, line {mistake.line}: {mistake.message}" }
   }
+}
+
+fn first_garbled_line(contents: [u8]) -> Int {
+  readable = contents[..contents.find_invalid_utf8() else contents.size]
+  readable.count(byte => byte == '\n') + 1
 }
 
 fn run(options: Options) {

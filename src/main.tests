@@ -139,6 +139,15 @@ test "a file that can't be read, or a wrong command line, exits with 2" with sce
   })
 }
 
+test "a file that isn't UTF-8 is refused, with the first line that isn't" with scenarios {
+  with_files("", "A,GB 1,,,,", () => {
+    // 0xbd is ½ in Windows-1252, which some spreadsheets save.
+    write_file("mine.csv", concat([inventory_headings, "GB 1,12½,,1\nGB 2,12", [0xbd], ",,1\n"]))
+    expect run_command("mine.csv sets.csv")
+      == CommandResult { exit_code: 2, stderr: "wantlist: mine.csv, line 3: it isn't UTF-8 text\n" }
+  })
+}
+
 test "a reader that goes away ends the tool with 141" with scenarios {
   with_files("", "A,GB 1,,,,", () => {
     process = start_command("mine.csv sets.csv")
