@@ -17,16 +17,27 @@ pub type Album {
     }
   }
 
+  // Nor does any fill more of the slots that rank at least as high as a given one. So a slot is
+  // only ever left empty for the sake of those that it doesn't outrank.
+  claim every other: List<Size?> {
+    if is_placement(@lots, @slots, other) {
+      every last in @slots {
+        filled_down_to(last, @slots, other) <= filled_down_to(last, @slots, @lot_of)
+      }
+    }
+  }
+
   // She's never sent to buy a stamp that she has to spare.
   claim every at, slot in @slots {
     if @lot_of[at] is none { not has_spare(@lots, @lot_of, slot) }
   }
 
-  // If she's sent to buy one that she owns, her copy is in a slot that no spare copy would fill.
+  // If she's sent to buy one that she owns, her copy is in a slot that no spare copy would fill,
+  // and that has as good a right to it.
   claim every empty, wanted in @slots {
     every holder, filler in @lot_of {
       if @lot_of[empty] is none and filler is some(lot) and @lots[lot].fits(wanted) {
-        not has_spare(@lots, @lot_of, @slots[holder]) and may_beat(@slots[holder], wanted)
+        not has_spare(@lots, @lot_of, @slots[holder]) and not outranks(wanted, @slots[holder])
       }
     }
   }
@@ -49,21 +60,35 @@ pub spec fn has_spare(lots: [Lot], lot_of: [Size?], slot: Slot) -> Bool {
   any at, lot in lots { lot.fits(slot) and copies_used(lot_of, at) < lot.quantity }
 }
 
-// An optional slot never beats a mandatory one. Between two of a kind, one that accepts any variety
-// never beats one that doesn't.
-pub spec fn may_beat(winner: Slot, loser: Slot) -> Bool {
-  if winner.is_optional != loser.is_optional { return loser.is_optional }
-  accepts_any(loser) or not accepts_any(winner)
+// README.md's order: mandatory first, then the slot that demands more, then the earlier row.
+pub spec fn outranks(slot: Slot, other: Slot) -> Bool {
+  if slot.is_optional != other.is_optional { return other.is_optional }
+  if demands(slot) != demands(other) { return demands(slot) > demands(other) }
+  slot.listing.line < other.listing.line
 }
 
-pub spec fn accepts_any(slot: Slot) -> Bool {
-  slot.perforation is :whichever and slot.watermark is :whichever
+pub spec fn demands(slot: Slot) -> Int {
+  match (slot.perforation, slot.watermark) {
+    (:exactly(_), :exactly(_)) => 2
+    (:whichever, :whichever) => 0
+    else => 1
+  }
+}
+
+// Counts the filled slots among `last` and all that rank as high or higher.
+pub spec fn filled_down_to(last: Slot, slots: [Slot], lot_of: [Size?]) -> Int {
+  range_list(0, slots.size)
+    .count(at => not outranks(last, slots[at]) and lot_of.get(at) is some(some(_)))
 }
 
 pub fn Album.new(take lots: List<Lot>, take slots: List<Slot>) -> Album {
   claim result.lots == old lots, is_permutation(result.slots, old slots)
 
   slots.sort_by_int(rank)
+  prove every later in 0..slots.size {
+    every earlier in 0..later { not outranks(slots[later], slots[earlier]) }
+  }
+
   problem = matching.Problem {
     candidates: fitting_lots(lots, slots),
     quantities: lots.map(lot => lot.quantity),
@@ -89,7 +114,38 @@ pub fn Album.new(take lots: List<Lot>, take slots: List<Slot>) -> Album {
     mandatory_come_first(slots, lot_of, mandatory)
   }
 
+  prove every other: List<Size?> {
+    if is_placement(lots, slots, other) {
+      every last in slots {
+        filled_down_to(last, slots, other) <= filled_down_to(last, slots, lot_of)
+      }
+    }
+  } by {
+    prove problem.allows(other)
+    prove every last in slots {
+      filled_down_to(last, slots, other) <= filled_down_to(last, slots, lot_of)
+    } by {
+      spec count = slots.find_where(slot => outranks(last, slot)) else slots.size
+      prove every at, slot in slots { outranks(last, slot) == (at >= count) }
+      prove filled_count(other[..count]) <= filled_count(lot_of[..count])
+      higher_come_first(last, slots, other, count)
+      higher_come_first(last, slots, lot_of, count)
+    }
+  }
+
   Album { lots, slots, lot_of }
+}
+
+proof fn higher_come_first(last: Slot, slots: [Slot], lot_of: [Size?], count: Int) {
+  require lot_of.size == slots.size, 0 <= count <= slots.size
+  require every at, slot in slots { outranks(last, slot) == (at >= count) }
+  claim filled_down_to(last, slots, lot_of) == filled_count(lot_of[..count])
+
+  prove every end in 0..=slots.size {
+    range_list(0, end)
+        .count(at => not outranks(last, slots[at]) and lot_of.get(at) is some(some(_)))
+      == filled_count(lot_of[..min(end, count)])
+  }
 }
 
 proof fn mandatory_come_first(slots: [Slot], lot_of: [Size?], mandatory: Int) {
@@ -103,11 +159,14 @@ proof fn mandatory_come_first(slots: [Slot], lot_of: [Size?], mandatory: Int) {
   }
 }
 
-// When there aren't enough copies, the lower rank wins, and then the earlier line of the catalog.
+const lines_per_tier = 1 << 57  // More than any Size.
+
+// When there aren't enough copies, the lower rank wins, which within a tier is the earlier line.
 // A slot that demands more goes first, so that what's left to buy is the one that's easier to find.
 fn rank(slot: Slot) -> Int {
   freedom = Int(slot.perforation is :whichever) + Int(slot.watermark is :whichever)
-  if slot.is_optional { 3 + freedom } else { freedom }
+  tier = if slot.is_optional { 3 + freedom } else { freedom }
+  tier * lines_per_tier + slot.listing.line
 }
 
 spec fn lists_what_fits(positions: [Size], lots: [Lot], slot: Slot) -> Bool {

@@ -36,6 +36,27 @@ test "but a slot that demands the variety beats one that accepts any" {
   expect sets_left_short([lot("rare")], [any_variety("A"), demanding("rare", "B")]) == ["A"]
 }
 
+fn on_line(line: Size, slot: Slot) -> Slot {
+  Slot { ..slot, listing: Listing { ..slot.listing, line } }
+}
+
+test "a slot that demands both features beats one that demands one, and then the earlier row wins" {
+  owned = Lot { ..lot("rare"), perforation: :identified("14") }
+  var slots: List<Slot> = [
+    on_line(2, any_variety("Neither")),
+    on_line(3, demanding("rare", "Watermark")),
+    on_line(4, Slot { ..any_variety("Perforation"), perforation: :exactly("14") }),
+    on_line(5, demanding("rare", "Watermark again")),
+    on_line(6, Slot { ..demanding("rare", "Both"), perforation: :exactly("14") }),
+  ]
+
+  if each(false, true) { slots.reverse() }
+  if each(false, true) { slots = slots.map(optional) }
+  winners: List<Text> = ["Both", "Watermark", "Perforation", "Watermark again", "Neither"]
+  quantity = each(0..6)
+  expect sets_left_short([Lot { ..owned, quantity }], slots) == winners[quantity..]
+}
+
 test "an optional slot only gets a copy that the mandatory ones can do without" {
   slots: List<Slot> = [optional(demanding("rare", "A")), any_variety("B")]
   expect sets_left_short([lot("rare")], slots) == ["A"]
