@@ -4,41 +4,34 @@ import unicode
 import ./album { Album }
 import ./hints { Hints }
 import ./stamps { Demand, Slot }
+import ./wants { Tally, Wants }
 
 const headings: List<Text> = ["Stamp", "Description", "Perforation", "Watermark"]
 
 pub fn want_list(album: Album) -> Text {
-  missing = album.missing()
-  missing_by_set = by_set(missing)
+  wants = Wants(album)
   hints = Hints(album)
   var text = ""
-  for set, slots in by_set(album.slots) {
-    wanted = missing_by_set.get(set) else continue
-    text.add("{set}: missing {tally(wanted, slots)}\n")
-    for line in stamp_lines(wanted, hints) { text.add("  {line}\n") }
+  for section in wants.sections {
+    text.add("{section.set}: missing {tally_text(section.tally)}\n")
+    for line in stamp_lines(section.wanted, hints) { text.add("  {line}\n") }
     text.add("\n")
   }
 
   if album.slots.is_empty() {
     text.add("The catalog has no slots.\n")
   } else {
-    text.add("In all: missing {tally(missing, album.slots)}\n")
+    text.add("In all: missing {tally_text(wants.tally)}\n")
   }
 
   text.lines().map(line => "{printf.replace_control_chars(line)}\n").join("")
 }
 
-fn by_set(slots: [Slot]) -> Map<Text, List<Slot>> {
-  slots.sorted_by(slot => slot.listing.line).group_by(slot => slot.listing.set)
-}
-
 // Returns, for example, "2 of 5 mandatory, 0 of 1 optional".
-fn tally(missing: [Slot], slots: [Slot]) -> Text {
+fn tally_text(tally: Tally) -> Text {
   var parts = List<Text>()
-  for (is_optional, kind) in [(false, "mandatory"), (true, "optional")] {
-    total = slots.count(slot => slot.is_optional == is_optional)
-    lacking = missing.count(slot => slot.is_optional == is_optional)
-    if total > 0 { parts.push("{lacking} of {total} {kind}") }
+  for (count, kind) in [(tally.mandatory, "mandatory"), (tally.optional, "optional")] {
+    if count.total > 0 { parts.push("{count.missing} of {count.total} {kind}") }
   }
 
   parts.join(", ")
