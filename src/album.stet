@@ -176,7 +176,7 @@ spec fn lists_what_fits(positions: [Size], lots: [Lot], slot: Slot) -> Bool {
     })
 }
 
-spec fn is_index(by_stamp: Map<Text, List<Size>>, lots: [Lot]) -> Bool {
+pub spec fn is_index(by_stamp: Map<Text, List<Size>>, lots: [Lot]) -> Bool {
   (every _, positions in by_stamp {
     every at in positions { at < lots.size }
   })

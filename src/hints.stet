@@ -1,36 +1,82 @@
 // Explains why a stamp is on the list although she owns one that is, or may be, just like it.
-import ./album { Album, positions_by_stamp }
-import ./stamps { Lot, Slot }
+import ./album { Album, is_index, positions_by_stamp }
+import ./stamps { Slot }
 
 const most_sets_named = 3
 
 pub type Hints {
-  lots: [Lot],
+  album: read Album,
   by_stamp: Map<Text, List<Size>>,
   sets_using: List<Set<Text>>,  // For each lot, the sets that its copies are counted in.
 }
+  claim is_index(@by_stamp, @album.lots), @sets_using.size == @album.lots.size
+  claim every lot, sets in @sets_using {
+    every set: Text {
+      sets.has(set) == is_counted_in(@album, lot, set, @album.slots.size)
+    }
+  }
+
+// Whether one of the first `count` slots is in this set, and has a copy from this lot.
+spec fn is_counted_in(album: Album, lot: Int, set: Str, count: Int) -> Bool {
+  any at in 0..count {
+    album.lot_of.get(at) is some(some(used)) and used == lot and album.slots[at].listing.set == set
+  }
+}
 
 pub fn Hints.new(album: Album) -> Hints {
+  claim identical(result.album, album)
+
   var sets_using = List.filled(album.lots.size, Set<Text>())
   for at, slot in album.slots {
+    invariant sets_using.size == album.lots.size
+    invariant every lot, sets in sets_using {
+      every set: Text { sets.has(set) == is_counted_in(album, lot, set, at) }
+    }
+
     if album.lot_of[at] is some(lot) { sets_using[lot].add(slot.listing.set) }
   }
 
-  Hints { lots: album.lots, by_stamp: positions_by_stamp(album.lots), sets_using }
+  Hints { album, by_stamp: positions_by_stamp(album.lots), sets_using }
+}
+
+// Returns the sets that hold a copy which would fit the missing slot.
+fn Hints.rivals(self, missing: Slot) -> Set<Text> {
+  claim every set: Text {
+    result.has(set) == any at, slot in @album.slots {
+      slot.listing.set == set and @album.lot_of[at] is some(lot) and @album.lots[lot].fits(missing)
+    }
+  }
+
+  var rivals = Set<Text>()
+  positions = @by_stamp.get(missing.stamp) else return rivals
+  for done, at in positions {
+    invariant every set: Text {
+      rivals.has(set) == any lot in positions[..done] {
+        @album.lots[lot].fits(missing) and @sets_using[lot].has(set)
+      }
+    }
+
+    if @album.lots[at].fits(missing) { rivals.add_all(@sets_using[at]) }
+  }
+
+  rivals
+}
+
+fn Hints.might_own(self, missing: Slot) -> Bool {
+  claim result == any lot in @album.lots { lot.quantity > 0 and lot.might_fit(missing) }
+
+  positions = @by_stamp.get(missing.stamp) else return false
+  positions.any(at => @album.lots[at].quantity > 0 and @album.lots[at].might_fit(missing))
 }
 
 pub fn Hints.about(self, missing: Slot) -> List<Text> {
-  positions = @by_stamp.get(missing.stamp) else return []
-  var rivals = Set<Text>(), hints = List<Text>()
-  for at in positions {
-    if @lots[at].fits(missing) { rivals.add_all(@sets_using[at]) }
-  }
-
+  rivals = @rivals(missing)
+  var hints = List<Text>()
   if not rivals.is_empty() {
     hints.push("What you own of this is counted in: {names(rivals)}")
   }
 
-  if positions.any(at => @lots[at].quantity > 0 and @lots[at].might_fit(missing)) {
+  if @might_own(missing) {
     hints.push("Check before buying: a copy that you haven't fully identified could be this.")
   }
 

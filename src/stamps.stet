@@ -52,8 +52,27 @@ pub fn Lot.fits(self, slot: Slot) -> Bool {
 
 // Whether these copies don't fit the slot yet, but might once she has identified them.
 pub fn Lot.might_fit(self, slot: Slot) -> Bool {
+  claim result == (not @fits(slot) and @at_best_for(slot).fits(slot))
+
   @stamp == slot.stamp
     and not @fits(slot)
     and (@perforation is :unidentified or slot.perforation.is_met_by(@perforation))
     and (@watermark is :unidentified or slot.watermark.is_met_by(@watermark))
+}
+
+// These copies, if all that's unidentified about them turned out to be what the slot demands.
+pub spec fn Lot.at_best_for(self, slot: Slot) -> Lot {
+  Lot {
+    ..self,
+    perforation: at_best(@perforation, slot.perforation),
+    watermark: at_best(@watermark, slot.watermark),
+  }
+}
+
+pub spec fn at_best(finding: Finding, demand: Demand) -> Finding {
+  if finding is :unidentified and demand is :exactly(wanted) {
+    :identified(wanted)
+  } else {
+    finding
+  }
 }
