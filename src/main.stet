@@ -34,6 +34,33 @@ fn first_garbled_line(contents: [u8]) -> Int {
 }
 
 fn run(options: Options) {
+  // Each reader is given the whole of its own file.
+  claim before sheets.read_inventory(text) {
+    any io.read(path, _) returned contents {
+      path == options.inventory.path() and text.bytes == contents
+    }
+  }
+
+  claim before sheets.read_catalog(text) {
+    any io.read(path, _) returned contents {
+      path == options.catalog.path() and text.bytes == contents
+    }
+  }
+
+  // Nothing is printed until both files have been read without a mistake.
+  claim before io.with_stdout(_) {
+    sheets.read_inventory returned _ and sheets.read_catalog returned _
+  }
+
+  // What's printed is the list for just what was read, and it's printed in full.
+  claim if succeeds {
+    any sheets.read_inventory(_) returned lots {
+      any sheets.read_catalog(_) returned slots {
+        io.printed() == report.want_list(Album(lots, slots)).bytes
+      }
+    }
+  }
+
   lots = load(options.inventory, sheets.read_inventory)
   slots = load(options.catalog, sheets.read_catalog)
   text = report.want_list(Album(lots, slots))
@@ -43,6 +70,8 @@ fn run(options: Options) {
 }
 
 fn main() -> u8 {
+  claim if run failed _ { result != 0 }
+
   options = cli.read<Options>("wantlist") catch e { return cli.report(e) }
   run(options) catch failure {
     return io.report(failure.exit_code, "wantlist: {system.unquoted_line(failure.message)}")

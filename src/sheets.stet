@@ -18,6 +18,10 @@ const catalog_columns: List<Text> = [
 ]
 
 pub fn read_inventory(text: Str) -> List<Lot> {
+  claim if succeeds {
+    any read_rows(_, _) returned rows { result.size == rows.size }
+  }
+
   read_rows(text, inventory_columns).map(row => Lot {
     stamp: row.required("stamp"),
     perforation: notation.read_finding(:perforation, row.cell("perforation")),
@@ -27,6 +31,10 @@ pub fn read_inventory(text: Str) -> List<Lot> {
 }
 
 pub fn read_catalog(text: Str) -> List<Slot> {
+  claim if succeeds {
+    any read_rows(_, _) returned rows { result.size == rows.size }
+  }
+
   var set_names = Map<Text, Text>()
   read_rows(text, catalog_columns).map(row => Slot {
     stamp: row.required("stamp"),
@@ -89,14 +97,40 @@ fn Row.is_optional(self) -> Bool {
 
 // Returns the rows below the headings, each with its cells tidied and in the order of `columns`.
 fn read_rows(text: Str, columns: [Text]) -> List<Row> {
-  var reader = csv.reader(text, find_separator(text, columns)), rows = List<Row>()
+  claim if succeeds {
+    any rows_to_end(_, _, _, _) returned rows { result.size == rows.size }
+  }
+
+  var reader = csv.reader(text, find_separator(text, columns))
   headings = next_cells(edit reader) else List<Text>()
   positions = find_columns(headings.map(heading => heading.lower_ascii()), columns, reader.line)
+  rows_to_end(edit reader, headings.size, columns, positions)
+}
+
+fn rows_to_end(
+  edit reader: csv.Reader,
+  width: Size,
+  columns: [Text],
+  positions: [Size],
+) -> List<Row> {
+  from columns
+
+  // It never stops short of the end, or goes on past a row that isn't valid CSV.
+  claim if succeeds {
+    last csv.Reader.next returned false and csv.Reader.next never failed
+  }
+
+  // No row is dropped or doubled: there's one for each call but the last, which finds the end.
+  claim if succeeds { result.size == next_cells.calls.size - 1 }
+
+  var rows = List<Row>()
   while next_cells(edit reader) is some(cells) {
+    invariant rows.size == next_cells.calls.size
+
     line = reader.line
-    if cells.size != headings.size {
+    if cells.size != width {
       found = cells.size.with_noun("cell")
-      fail Mistake { line, message: "this row has {found}, but there are {headings.size} headings" }
+      fail Mistake { line, message: "this row has {found}, but there are {width} headings" }
     }
 
     rows.push(Row { line, columns, cells: positions.map(at => cells[at]) })
