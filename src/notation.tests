@@ -24,6 +24,28 @@ test "different perforations stay different" {
   expect not is_same(:perforation, "10", "1")
 }
 
+// Returns the ways to write a gauge of this many quarters.
+fn spellings(quarters: Int) -> List<Text> {
+  endings = match quarters % 4 {
+    0 => "|.0|,00"
+    1 => "¼| ¼| 1/4|.25|,25"
+    2 => "½| ½| 1/2|.5|,50"
+    else => "¾| ¾| 3/4|.75|,75"
+  }
+
+  endings.split('|').map(ending => "{quarters / 4}{ending}")
+}
+
+test "two gauges match just when they're the same number" {
+  for owned in 36..68 {
+    for listed in 36..68 {
+      for cell in spellings(owned) {
+        expect is_same(:perforation, cell, spellings(listed)[0]) == (owned == listed)
+      }
+    }
+  }
+}
+
 test "a watermark ignores case and spacing, and having none is a variety" {
   expect is_same(:watermark, " crown\u{a0} ca", "Crown CA")
   expect is_same(:watermark, each("Unwatermarked", "unwmk"), "none")
@@ -40,7 +62,7 @@ test "a blank is unidentified in the inventory, and accepts anything in the cata
 
 test "a doubt or a guess is unidentified, and can't be demanded" {
   feature = each(Feature.all)
-  cell = each("?", "Unknown", "unidentified", "-", "14?", "Crown CA (?)")
+  cell = each("?", "Unknown", "unidentified", "-", "–", "—", "14?", "Crown CA (?)")
   expect read_finding(feature, cell) == :unidentified
   expect read_demand(feature, cell) is none
 }

@@ -113,6 +113,7 @@ fn Model.tally(self, slots: [Int]) -> Text {
 }
 
 const counted_in = "What you own of this is counted in: "
+const check_first = "Check before buying: a copy that you haven't fully identified could be this."
 
 fn Model.entry(self, at: Int) -> List<Text> {
   wanted = @listed[at].variety
@@ -128,7 +129,7 @@ fn Model.entry(self, at: Int) -> List<Text> {
   }
 
   if @owned.any(lot => lot.quantity > 0 and wanted.could_turn_out_to_accept(lot.variety)) {
-    lines.push("Check before buying: a copy that you haven't fully identified could be this.")
+    lines.push(check_first)
   }
 
   lines
@@ -196,4 +197,25 @@ test "and so it is when every slot competes for the same stamp" (
       variety: Variety { ..slot.variety, is_other_stamp: false },
     }),
   )
+}
+
+test "a long set has each missing stamp once, above its own hint" {
+  var inventory = "stamp,perforation,watermark,quantity\n"
+  var catalog = "set,stamp,perforation,watermark,optional,description\n"
+  var expected: List<Text> = [
+    "A: missing 300 of 300 mandatory",
+    "Stamp Description Perforation Watermark",
+  ]
+  for n in 0..300 {
+    catalog.add("A,{n},14,,,#{n}\n")
+    expected.push("{n} #{n} 14 any")
+    if n % 7 == 0 {
+      inventory.add("{n},?,,1\n")
+      expected.push(check_first)
+    }
+  }
+
+  album = Album(sheets.read_inventory(inventory), sheets.read_catalog(catalog))
+  expect want_list(album).lines().map(plain)
+    == expected + ["", "In all: missing 300 of 300 mandatory"]
 }

@@ -42,6 +42,15 @@ test "a spreadsheet's file is read, with its columns in any order" {
     == read_inventory("{inventory_headings}GB 8,14,Star,2")
 }
 
+test "any column that begins with \"note\" is ignored" {
+  expect inventory_mistake("Note,notes,Note on condition,{inventory_headings}") == "accepted"
+}
+
+test "set names that differ only in case are one set, in any alphabet" {
+  slots = read_catalog("{catalog_headings}Été,1,,,,\nEte,2,,,,\néTÉ,3,,,,")
+  expect slots.map(slot => slot.listing.set) == ["Été", "Ete", "Été"]
+}
+
 test "the separator is that of the headings, whatever the other rows hold" {
   headings = "stamp;perforation;watermark;quantity\n"
   expect inventory_mistake("  \n{headings}") == "accepted"

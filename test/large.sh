@@ -1,5 +1,5 @@
 #!/bin/sh
-# Runs the built program on far more stamps than a collector has, and checks the totals.
+# Runs the built program on far more stamps than a collector has, and checks the list.
 set -eu
 
 expect_total() {
@@ -27,6 +27,17 @@ awk 'BEGIN {
   }
 }'
 expect_total '50000 of 200000 mandatory, 100000 of 100000 optional' 150000
+
+# Each of those is on the list once, under its set and in the catalog's order. Where she has only
+# the rare copy, the two mandatory slots demand as much as each other, so the earlier row gets it.
+awk '/^[^ ].*: missing/ { set = $1 " " $2 } /^  GB / { print set, $2, $NF }' out > listed
+awk 'BEGIN {
+  for (n = 0; n < 100000; n++) {
+    if (n % 2 == 0) print "Special " int(n / 10) ":", n, "Rare"
+    print "Special " int(n / 10) ":", n, "(optional)"
+  }
+}' > expected
+cmp expected listed
 
 # One design in 2,500 varieties, and 5,000 slots that compete for them.
 start_files
