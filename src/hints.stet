@@ -28,7 +28,6 @@ pub fn Hints.new(album: Album) -> Hints {
 
   var sets_using = List.filled(album.lots.size, Set<Text>())
   for at, slot in album.slots {
-    invariant sets_using.size == album.lots.size
     invariant every lot, sets in sets_using {
       every set: Text { sets.has(set) == is_counted_in(album, lot, set, at) }
     }

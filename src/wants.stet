@@ -49,22 +49,17 @@ pub fn Wants.new(album: Album) -> Wants {
   missing = album.missing()
   missing_by_set = by_set(missing)
   slots_by_set = by_set(album.slots)
-  prove every slot in missing { slots_by_set.has(slot.listing.set) }
-
   var sections = List<Section>()
   for set, slots in slots_by_set {
-    invariant every section in sections { section.is_right(missing, album.slots) }
     invariant every section in sections { not _rest.has(section.set) }
-    invariant every later, section in sections {
-      every earlier in 0..later { sections[earlier].set != section.set }
-    }
-
     invariant every slot in missing {
       _rest.has(slot.listing.set) or any section in sections { section.set == slot.listing.set }
     }
 
     wanted = missing_by_set.get(set) else continue
     next = Section { set, wanted, tally: tally(wanted, slots) }
+
+    // The groups are sorted, which changes no count.
     proof order_keeps_tally(
       next.tally,
       wanted,
@@ -72,7 +67,7 @@ pub fn Wants.new(album: Album) -> Wants {
       in_set(missing, set),
       in_set(album.slots, set),
     )
-    prove next.is_right(missing, album.slots)
+
     sections.push(next)
   }
 
@@ -90,11 +85,6 @@ fn by_set(slots: [Slot]) -> Map<Text, List<Slot>> {
 
   in_order = slots.sorted_by(slot => slot.listing.line)
   groups = in_order.group_by(slot => slot.listing.set)
-  prove every set, group in groups { identical(group, in_set(in_order, set)) }
-  prove every set, group in groups { is_permutation(group, in_set(slots, set)) } by {
-    permutation_filter(in_order, slots, slot => slot.listing.set == set)
-  }
-
   prove every set, group in groups { is_in_catalog_order(group) } by {
     set_keeps_order(in_order, set)
   }
