@@ -6,6 +6,10 @@
 - **Is a half-identified stamp unidentified?** Here perforation and watermark are judged apart. A
   copy with a measured perforation and an unchecked watermark fills a slot that demands only that
   perforation, and never one that demands a watermark.
+- **Should a cell that spans lines be refused?** CSV allows one, so it's accepted. But if she types
+  a lone `"` as a ditto mark in the notes of two rows, what's between them is one note, and the rows
+  in it are lost without a message. A spreadsheet never saves such a file. Refusing would close this
+  hole in rule 6, and would also refuse a real description or note of two lines.
 
 ## Rules that must always hold
 1. One physical copy never fills two slots.

@@ -58,21 +58,46 @@ that you're left looking for the stamp that's easier to find. After that, the ea
 catalog wins, so put your favorite sets first.
 
 ## What's proved and what's tested
-These are proved of the placement, for every inventory and catalog once they've been read:
+The proofs cover every inventory and catalog, in runs that finish without crashing. None of them
+rests on a check at run time.
+
+**The placement,** of the files as they were read. Proved:
 - No copy fills two slots.
 - A copy only fills a slot for its own stamp and variety, and a perforation or watermark that's
   unidentified never meets a demand for a specific one.
 - No other placement fills more mandatory slots, or more slots in all.
 - No slot is left empty while a copy that fits it is spare, or is in a slot that a spare copy would
   fill.
-- A mandatory slot is never left empty while a copy that fits it is in an optional one. Between two
-  mandatory slots, or two optional ones, one that demands a variety never loses its copy to one that
-  accepts any.
-- The slots that are handed over for printing are exactly the empty ones.
+- Slots win in the order above: mandatory, then more demands, then the earlier row. No slot is left
+  empty while a copy that fits it is in a later one in that order. And for any slot, no other
+  placement fills more of those that come no later than it does.
 
-These are only tested: reading the files and their spellings, the other tie-breaks, the printed list
-with its totals and hints, and that a run finishes without crashing. On generated files, the stamps
-on the list are compared with those of a model that tries every placement.
+**The list,** before it's put into words. Proved:
+- Each empty slot is on it once, under its set and in the catalog's order, and nothing else is. A
+  set appears once if it lacks something, and otherwise not at all.
+- The totals are right, for each set and in all.
+- The sets that are found for "What you own of this is counted in" are just those that hold a copy
+  which fits the missing slot.
+- A copy is found for "Check before buying" just when you own one that doesn't fit, and could once
+  it's identified.
+
+Putting all that into lines of text is only tested, and so are the order of the sets and cutting a
+hint down to three of them. On generated files, every line is compared with that of a model that
+tries every placement, apart from spacing and the order of the names in a hint.
+
+**Reading and writing.** Proved:
+- The list isn't printed until each of the two files has been handed whole to its reader, and
+  accepted. What's printed is then the list for what they read.
+- A file is accepted only if the CSV library got to its end without an error. There are then as many
+  lots or slots as the rows that were found below the headings.
+- If a file can't be read or is refused, or the list can't be written, the exit code isn't 0.
+
+Only tested: finding the separator and the rows, skipping blank ones, what each cell means and which
+spellings are the same, which mistakes are refused, line numbers, and which exit code is which.
+Generated files, in many layouts, have to give exactly one right lot or slot for each row. With a
+wrong row put in anywhere, they have to be refused with its line.
+
+That a run finishes without crashing is only tested too, on damaged files and on very large ones.
 
 A catalog of 300,000 slots takes about a second and 400 MB. For any one stamp, time and memory grow
 with its inventory rows times its slots: 10,000 by 20,000 took 8 seconds and 2.5 GB.
