@@ -96,6 +96,16 @@ test "a mistake in the catalog is reported with its line" {
     == "2: optional should be \"yes\", \"no\" or blank, and not \"maybe\""
 }
 
+test "ditto marks that would make one cell of several rows are refused" {
+  message = "a quote joins this row to the ones below; remove it, or put its cell on one line"
+  noted = "stamp,perforation,watermark,quantity,notes\n"
+  expect inventory_mistake("{noted}GB 1,,,1,used\nGB 2,,,1,\"\nGB 3,,,1,\"\n") == "3: {message}"
+  expect catalog_mistake("{catalog_headings}A,GB 1,1d,,,\nA,GB 2,\",14,,\nA,GB 3,\",16,,\n")
+    == "3: {message}"
+  expect inventory_mistake("stamp,perforation,watermark,quantity,\"notes\nGB 1,,,1,2\"\n")
+    == "1: {message}"
+}
+
 test "a damaged file is read or refused, without a panic" (position: u8, damage: Text) {
   text = "{catalog_headings}A,GB 1,\"1d, red\",14 x 13 1/2,Star,no\nB,GB 2,,,,yes\n"
   at = Int(position) % text.size
