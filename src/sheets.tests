@@ -323,3 +323,66 @@ test "a wrong row anywhere in a drawn catalog is refused, with its line" (
   for row in below { _ = sheet.add_row(row.gap, row.cells()) }
   expect catalog_mistake(sheet.saved()).cut(':').0 == "{line}"
 }
+
+// A cell that has a quote of its own, which a spreadsheet would have doubled.
+table Stray | typed: Str {
+  ditto     | "\""
+  opening   | "\"wide margins"
+  closing   | "block 2\""
+}
+
+fn Sheet.add_stray_row(edit self, take cells: List<Text>, column: Int, stray: Stray) {
+  cells[column] = "STRAY"
+  _ = @add_row(:no_gap, cells)
+  @text = @text.replace(@quoted("STRAY"), stray.typed)
+}
+
+// Returns the sheet with the rows added, for each way to put a stray quote in the first and the
+// last.
+fn Sheet.with_strays(
+  self,
+  first: List<Text>,
+  between: List<Text>?,
+  last: List<Text>,
+) -> List<Text> {
+  var files = List<Text>()
+  for first_column in 0..@width {
+    for last_column in 0..@width {
+      for first_stray in Stray.all {
+        for last_stray in Stray.all {
+          var sheet = copy self
+          sheet.add_stray_row(first, first_column, first_stray)
+          if between is some(cells) { _ = sheet.add_row(:empty_line, cells) }
+          sheet.add_stray_row(last, last_column, last_stray)
+          files.push(sheet.saved())
+        }
+      }
+    }
+  }
+
+  files
+}
+
+test "stray quotes in two rows of a drawn inventory never hide a row" (
+  layout: Layout,
+  first: InventoryRow,
+  between: InventoryRow?,
+  last: InventoryRow,
+) {
+  sheet = inventory_sheet(layout, first.gap)
+  for file in sheet.with_strays(first.cells(), between?.cells(), last.cells()) {
+    expect inventory_mistake(file) != "accepted"
+  }
+}
+
+test "stray quotes in two rows of a drawn catalog never hide a row" (
+  layout: Layout,
+  first: CatalogRow,
+  between: CatalogRow?,
+  last: CatalogRow,
+) {
+  sheet = catalog_sheet(layout, first.gap)
+  for file in sheet.with_strays(first.cells(), between?.cells(), last.cells()) {
+    expect catalog_mistake(file) != "accepted"
+  }
+}
