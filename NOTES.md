@@ -6,10 +6,6 @@
 - **Is a half-identified stamp unidentified?** Here perforation and watermark are judged apart. A
   copy with a measured perforation and an unchecked watermark fills a slot that demands only that
   perforation, and never one that demands a watermark.
-- **Should a cell that spans lines be refused?** CSV allows one, so it's accepted. But if she types
-  a lone `"` as a ditto mark in the notes of two rows, what's between them is one note, and the rows
-  in it are lost without a message. A spreadsheet never saves such a file. Refusing would close this
-  hole in rule 6, and would also refuse a real description or note of two lines.
 
 ## Rules that must always hold
 1. One physical copy never fills two slots.
@@ -24,6 +20,9 @@
 - Spaces at the ends of a cell don't count, and a run of spaces or line breaks inside one is a space.
 - An accented letter is the same whether it was typed as one character or two.
 - Rows of blank cells are skipped. Any other row needs as many cells as there are headings.
+- A cell may have several lines. It's refused if it looks like rows that two stray quotes, such as
+  ditto marks, have joined: its first line has the separators to end a row and its last line those
+  to begin one, or it both begins and ends with a separator or a line break.
 - Only the first mistake that's found is reported, and the inventory is read first.
 - A file that isn't UTF-8 counts as one that can't be read, and the message gives its first such line.
 - Set names that differ only in case are one set, whose rows needn't be together. Sets are printed

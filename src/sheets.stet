@@ -98,17 +98,19 @@ fn Row.is_optional(self) -> Bool {
 // Returns the rows below the headings, each with its cells tidied and in the order of `columns`.
 fn read_rows(text: Str, columns: [Text]) -> List<Row> {
   claim if succeeds {
-    any rows_to_end(_, _, _, _) returned rows { result.size == rows.size }
+    any rows_to_end(_, _, _, _, _) returned rows { result.size == rows.size }
   }
 
-  var reader = csv.reader(text, find_separator(text, columns))
-  headings = next_cells(edit reader) else List<Text>()
+  separator = find_separator(text, columns)
+  var reader = csv.reader(text, separator)
+  headings = next_cells(edit reader, separator) else List<Text>()
   positions = find_columns(headings.map(heading => heading.lower_ascii()), columns, reader.line)
-  rows_to_end(edit reader, headings.size, columns, positions)
+  rows_to_end(edit reader, separator, headings.size, columns, positions)
 }
 
 fn rows_to_end(
   edit reader: csv.Reader,
+  separator: csv.Separator,
   width: Size,
   columns: [Text],
   positions: [Size],
@@ -124,7 +126,7 @@ fn rows_to_end(
   claim if succeeds { result.size == next_cells.calls.size - 1 }
 
   var rows = List<Row>()
-  while next_cells(edit reader) is some(cells) {
+  while next_cells(edit reader, separator) is some(cells) {
     invariant rows.size == next_cells.calls.size
 
     line = reader.line
@@ -147,7 +149,7 @@ fn find_separator(text: Str, columns: [Text]) -> csv.Separator {
   var best: csv.Separator? = none, most = 0
   for separator in separators {
     var reader = csv.reader(text, separator)
-    headings = (next_cells(edit reader) catch _ { none }) else continue
+    headings = (next_cells(edit reader, separator) catch _ { none }) else continue
     known = headings.count(heading => columns.has(heading.lower_ascii()))
     if known > most { (best, most) = (separator, known) }
   }
@@ -156,13 +158,40 @@ fn find_separator(text: Str, columns: [Text]) -> csv.Separator {
 }
 
 // Skips rows of blank cells, which is how a spreadsheet saves an empty row.
-fn next_cells(edit reader: csv.Reader) -> List<Text>? {
+fn next_cells(edit reader: csv.Reader, separator: csv.Separator) -> List<Text>? {
   loop {
     has_row = reader.next() catch e { fail Mistake { line: e.line, message: "{e.kind.message()}" } }
     if not has_row { return none }
     cells = reader.row.map(cell => tidy(cell))
-    if cells.any(cell => not cell.is_empty()) { return cells }
+    if cells.all(cell => cell.is_empty()) { continue }
+    if is_several_rows(reader.row, separator) {
+      message = "a quote joins this row to the ones below; remove it, or put its cell on one line"
+      fail Mistake { line: reader.line, message }
+    }
+
+    return cells
   }
+}
+
+// Two stray quotes, such as ditto marks, are valid CSV for one cell that holds the rows between
+// them. A cell that's meant to have several lines seldom has either of the signs below.
+fn is_several_rows(cells: [Text], separator: csv.Separator) -> Bool {
+  for at, cell in cells {
+    (first, some(rest)) = cell.cut('\n') else continue
+    last = rest.split('\n').last() else rest
+
+    // Its first line has the cells that would end one row, and its last those that begin another.
+    if first.bytes.count(byte => byte == separator) >= cells.size - 1 - at
+        and last.bytes.count(byte => byte == separator) >= at {
+      return true
+    }
+
+    // Each of its quotes would be a cell by itself.
+    ends = [cell[0], cell[cell.size - 1]]
+    if ends.all(byte => byte == separator or byte is '\r' | '\n') { return true }
+  }
+
+  false
 }
 
 // Every column has to be there, and no other but notes. To overlook a "country" column, or a

@@ -102,8 +102,26 @@ test "ditto marks that would make one cell of several rows are refused" {
   expect inventory_mistake("{noted}GB 1,,,1,used\nGB 2,,,1,\"\nGB 3,,,1,\"\n") == "3: {message}"
   expect catalog_mistake("{catalog_headings}A,GB 1,1d,,,\nA,GB 2,\",14,,\nA,GB 3,\",16,,\n")
     == "3: {message}"
+  expect inventory_mistake("{noted}GB 1,\",,1,\nGB 2,\",,1,\"two\nlines\"\n") == "2: {message}"
   expect inventory_mistake("stamp,perforation,watermark,quantity,\"notes\nGB 1,,,1,2\"\n")
     == "1: {message}"
+}
+
+test "two rows are refused whichever of their cells are ditto marks" {
+  cells: List<Text> = ["A", "GB 1", "1d", "14", "Star", "no"]
+  for marks in 1..(1 << 12) {
+    typed = List.filled_by(12, at => if (marks >> at) % 2 == 1 { "\"" } else { cells[at % 6][..] })
+    rows = "{typed[..6].join(",")}\n{typed[6..].join(",")}\n"
+    expect catalog_mistake("{catalog_headings}{rows}") != "accepted"
+  }
+}
+
+test "a note or a description may still have several lines" {
+  noted = "stamp,perforation,watermark,quantity,\"notes\n(private)\"\n"
+  expect read_inventory("{noted}GB 1,,,1,\"used, torn, thin, faded, cut\nLondon, 1990, £2\"").size
+    == 1
+  expect read_catalog("{catalog_headings}A,GB 1,\"1d, red, die II\nplates 1, 2, 3, 4\",,,").size
+    == 1
 }
 
 test "a damaged file is read or refused, without a panic" (position: u8, damage: Text) {
