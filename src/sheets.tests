@@ -107,6 +107,12 @@ test "ditto marks that would make one cell of several rows are refused" {
     == "1: {message}"
 }
 
+test "a stray quote is blamed on its own row, and not on the next one that has a quote" {
+  rows = "A,GB 1,\",,,\nA,GB 2,,,,\nA,GB 3,\"1d, red\",,,\n"
+  expect catalog_mistake("{catalog_headings}{rows}")
+    == "2: a quote runs on to line 4, where there's text after a cell's closing quote"
+}
+
 test "two rows are refused whichever of their cells are ditto marks" {
   cells: List<Text> = ["A", "GB 1", "1d", "14", "Star", "no"]
   for marks in 1..(1 << 12) {
