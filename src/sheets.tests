@@ -298,7 +298,7 @@ test "every row of a drawn catalog is exactly one slot, which knows its line" (
   expect read_catalog(sheet.saved()) == slots
 }
 
-type Slip = lost_cell | extra_cell | blank_first_cell | bad_value | stray_quote
+type Slip = lost_cell | extra_cell | blank_first_cell | bad_value | stray_quote | stray_cell
 
 // Adds a row that has a slip in it, and returns its line. The cell at `strict` can't be "maybe".
 fn Sheet.add_wrong_row(
@@ -317,6 +317,7 @@ fn Sheet.add_wrong_row(
       @text.add("GB 1\"")
       return @add_row(:no_gap, cells)
     }
+    :stray_cell => return @add_stray_row(cells, each(0..cells.size), each(Stray.all))
   }
 
   @add_row(gap, cells)
@@ -355,10 +356,12 @@ table Stray | typed: Str {
   closing   | "block 2\""
 }
 
-fn Sheet.add_stray_row(edit self, take cells: List<Text>, column: Int, stray: Stray) {
+// Adds a row that has one in the given column, and returns its line.
+fn Sheet.add_stray_row(edit self, take cells: List<Text>, column: Int, stray: Stray) -> Size {
   cells[column] = "STRAY"
-  _ = @add_row(:no_gap, cells)
+  line = @add_row(:no_gap, cells)
   @text = @text.replace(@quoted("STRAY"), stray.typed)
+  line
 }
 
 // Returns the sheet with the rows added, for each way to put a stray quote in the first and the
@@ -375,9 +378,9 @@ fn Sheet.with_strays(
       for first_stray in Stray.all {
         for last_stray in Stray.all {
           var sheet = copy self
-          sheet.add_stray_row(first, first_column, first_stray)
+          _ = sheet.add_stray_row(first, first_column, first_stray)
           if between is some(cells) { _ = sheet.add_row(:empty_line, cells) }
-          sheet.add_stray_row(last, last_column, last_stray)
+          _ = sheet.add_stray_row(last, last_column, last_stray)
           files.push(sheet.saved())
         }
       }
