@@ -160,7 +160,7 @@ fn find_separator(text: Str, columns: [Text]) -> csv.Separator {
 // Skips rows of blank cells, which is how a spreadsheet saves an empty row.
 fn next_cells(edit reader: csv.Reader, separator: csv.Separator) -> List<Text>? {
   loop {
-    has_row = reader.next() catch e { fail Mistake { line: e.line, message: "{e.kind.message()}" } }
+    has_row = reader.next() catch e { fail invalid_csv(e, reader.line) }
     if not has_row { return none }
     cells = reader.row.map(cell => tidy(cell))
     if cells.all(cell => cell.is_empty()) { continue }
@@ -171,6 +171,12 @@ fn next_cells(edit reader: csv.Reader, separator: csv.Separator) -> List<Text>? 
 
     return cells
   }
+}
+
+// A stray quote may only show where the next quote is, so the blame goes to the row's first line.
+fn invalid_csv(error: csv.ParseError, line: Size) -> Mistake {
+  detour = if error.line > line { "a quote runs on to line {error.line}, where " } else { "" }
+  Mistake { line, message: "{detour}{error.kind.message()}" }
 }
 
 // Two stray quotes, such as ditto marks, are valid CSV for one cell that holds the rows between
