@@ -105,6 +105,11 @@ test "a stamp is the same whether its accent is typed as one character or two" w
   expect_list("{owned},,,1", "A,{listed},,,,", "In all: missing 0 of 1 mandatory")
 }
 
+test "a stamp that was pasted with an invisible character is the same stamp" with scenarios {
+  owned = "GB 1\u{200e},14,Star,1\nGB 2,14,\u{200b}Star,1"
+  expect_list(owned, "A,GB 1,,,,\nA,GB 2,,,Star,", "In all: missing 0 of 2 mandatory")
+}
+
 test "an empty catalog says so" with scenarios {
   expect_list("GB 1,,,1", "", "The catalog has no slots.")
 }
