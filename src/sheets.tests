@@ -130,6 +130,24 @@ test "a note or a description may still have several lines" {
     == 1
 }
 
+// A soft hyphen, a joiner of accents, a zero-width space, joiners, direction marks, a variation
+// selector and a byte-order mark.
+const invisible = "\u{ad}\u{34f}\u{200b}\u{200c}\u{200d}\u{2060}\u{200e}\u{200f}\u{202a}\u{202c}\u{2066}\u{fe0f}\u{feff}"
+
+// Returns the text with an invisible character put in, for each character and each place.
+fn look_alikes(text: Str) -> List<Text> {
+  places = unicode.char_indices(text).map(((at, _)) => at) + [text.size]
+  places.flat_map(at => invisible.chars.map(unseen => "{text[..at]}{unseen}{text[at..]}"))
+}
+
+test "files that look the same are read the same" {
+  inventory = "{inventory_headings}Co\u{302}te 1, 12 1/2 x 14,Crown CA,12\n\nGB 2,?,,1\n"
+  for text in look_alikes(inventory) { expect read_inventory(text) == read_inventory(inventory) }
+
+  catalog = "{catalog_headings}Reds,GB 1,1d red,imperf,any,yes\nReds,GB 2,,,none,\n"
+  for text in look_alikes(catalog) { expect read_catalog(text) == read_catalog(catalog) }
+}
+
 test "a damaged file is read or refused, without a panic" (position: u8, damage: Text) {
   text = "{catalog_headings}A,GB 1,\"1d, red\",14 x 13 1/2,Star,no\nB,GB 2,,,,yes\n"
   at = Int(position) % text.size
