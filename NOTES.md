@@ -19,6 +19,7 @@
 ## Other rules
 - Spaces at the ends of a cell don't count, and a run of spaces or line breaks inside one is a space.
 - An accented letter is the same whether it was typed as one character or two.
+- Invisible characters, such as a zero-width space or a direction mark, don't count and aren't printed.
 - Rows of blank cells are skipped. Any other row needs as many cells as there are headings.
 - A cell may have several lines. It's refused if it looks like rows that two stray quotes, such as
   ditto marks, have joined: its first line has the separators to end a row and its last line those

@@ -17,8 +17,12 @@ const fractions: List<(Text, Text)> = [
   (" 3/4", ".75"),
 ]
 
-// Puts the text on one line, with a single space between words and none at the ends.
-pub fn tidy(text: Str) -> Text { unicode.words(unicode.nfc(text)).join(" ") }
+// Puts the text on one line, with a single space between words and none at the ends. Invisible
+// characters, which often come with pasted text, are left out.
+pub fn tidy(text: Str) -> Text {
+  visible = unicode.split_where(text, unicode.is_default_ignorable).join("")
+  unicode.words(unicode.nfc(visible)).join(" ")
+}
 
 // Reads a cell of the inventory.
 pub fn read_finding(feature: Feature, cell: Str) -> Finding {
