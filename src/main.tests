@@ -110,6 +110,23 @@ test "a stamp that was pasted with an invisible character is the same stamp" wit
   expect_list(owned, "A,GB 1,,,,\nA,GB 2,,,Star,", "In all: missing 0 of 2 mandatory")
 }
 
+test "a copy that's marked as not known never counts as a variety" with scenarios {
+  list = """
+    A: missing 1 of 1 mandatory
+      Stamp  Description  Perforation  Watermark
+      GB 1                14           any
+          Check before buying: a copy that you haven't fully identified could be this.
+
+    In all: missing 1 of 1 mandatory
+    """
+  expect_list("GB 1,{each("--", "14 x unknown", "14？")},,1", "A,GB 1,,14,,", list)
+
+  // These are ditto marks as a spreadsheet saves them. One means Star, and the other Crown.
+  with_files("GB 1,,Star,1\nGB 2,,\"\"\"\",1", "A,GB 1,,,Crown,\nA,GB 2,,,\"\"\"\",", () => {
+    expect run_command("mine.csv sets.csv").exit_code == 1
+  })
+}
+
 test "an empty catalog says so" with scenarios {
   expect_list("GB 1,,,1", "", "The catalog has no slots.")
 }
