@@ -67,6 +67,33 @@ test "a doubt or a guess is unidentified, and can't be demanded" {
   expect read_demand(feature, cell) is none
 }
 
+fn is_doubt(feature: Feature, cell: Str) -> Bool {
+  read_finding(feature, cell) == :unidentified and read_demand(feature, cell) is none
+}
+
+test "marks alone never name a variety" (feature: Feature, first: u8, rest: List<u8>) {
+  marks = "-‐‑‒–—―−_.…/\\*#~=+\"'“”„\u{2033}\u{3003}()".char_list()
+  expect is_doubt(feature, ([first] + rest).map(at => "{marks[Int(at) % marks.size]}").join(""))
+}
+
+test "a doubt about any part of a variety is a doubt about the variety" {
+  doubt = each("?", "？", "¿", "؟", "unknown", "Unidentified")
+  known = each("14", "12½", "imperf", "Crown CA")
+  cell = each("{known} {doubt}", "{doubt} {known}", "{known} ({doubt})", "perf {doubt}", "{doubt}.")
+  expect is_doubt(each(Feature.all), cell)
+}
+
+test "a perforation isn't known until every side is" {
+  open = each("?", "unknown", "any", "-", "--")
+  known = each("14", "12½", "imperf")
+  expect is_doubt(:perforation, each("{known} x {open}", "{open}×{known}", "perf {open}"))
+}
+
+test "words, numbers and pictures do name a variety" {
+  cell = each("Crown", "Корона", "桜", "½", "2", "★", "£", "Multiple Crown - Script CA", "complex")
+  expect is_same(each(Feature.all), cell, cell)
+}
+
 test "a variety that's written the same way in both files matches" (feature: Feature, cell: Text) {
   if read_demand(feature, cell) is some(:exactly(_)) { expect is_same(feature, cell, cell) }
 }
