@@ -29,8 +29,9 @@
 - Set names that differ only in case are one set, whose rows needn't be together. Sets are printed
   in the order that they first appear, and spelled as they first appear, in hints too.
 - Two identical catalog rows are two slots, and need two copies.
-- `unknown`, `unidentified`, a lone dash and anything with a `?` are unidentified in the inventory,
-  and refused in the catalog. `any` in the inventory is unidentified.
+- A variety is unidentified in the inventory, and refused in the catalog, if it has a question mark,
+  `unknown` or `unidentified` in it, or is only marks, such as a dash or a ditto mark. So is a
+  perforation with marks or `any` for one side. `any` in the inventory is unidentified.
 - `imperforate` and `none` mean `imperf`, and `unwatermarked` and `unwmk` mean no watermark. A
   gauge may have a decimal comma, or `perf ` before it.
 - An inventory stamp that's in no set is ignored without a message.

@@ -27,7 +27,7 @@ pub fn tidy(text: Str) -> Text {
 // Reads a cell of the inventory.
 pub fn read_finding(feature: Feature, cell: Str) -> Finding {
   words = unicode.name_key(tidy(cell))
-  if is_open(words) or is_doubtful(words) {
+  if is_open(words) or is_doubtful(feature, words) {
     :unidentified
   } else {
     :identified(key(feature, words))
@@ -38,15 +38,36 @@ pub fn read_finding(feature: Feature, cell: Str) -> Finding {
 // it.
 pub fn read_demand(feature: Feature, cell: Str) -> Demand? {
   words = unicode.name_key(tidy(cell))
-  if is_doubtful(words) { return none }
+  if is_doubtful(feature, words) { return none }
   if is_open(words) { :whichever } else { :exactly(key(feature, words)) }
 }
 
 fn is_open(words: Str) -> Bool { words is "" | "any" }
 
-// A dash is here because it could mean "none" as well as "not checked".
-fn is_doubtful(words: Str) -> Bool {
-  words.contains("?") or words is "unknown" | "unidentified" | "-" | "–" | "—"
+// A perforation isn't known until every side of it is.
+fn is_doubtful(feature: Feature, words: Str) -> Bool {
+  if is_open(words) { return false }
+  if has_doubt(words) { return true }
+  feature is :perforation and sides(words).any(side => side == "any" or is_only_marks(side))
+}
+
+fn has_doubt(words: Str) -> Bool {
+  is_only_marks(words)
+    or words.chars.any(c => c is '?' | '？' | '¿' | '؟')
+    or words.contains("unknown")
+    or words.contains("unidentified")
+}
+
+// A dash could mean "none" as well as "not checked", and a ditto mark could mean anything.
+fn is_only_marks(words: Str) -> Bool {
+  not words.is_empty() and words.chars.all(c => {
+    kind = unicode.category(c)
+    c == ' ' or kind.label.starts_with("P") or kind is :math_symbol | :modifier_symbol
+  })
+}
+
+fn sides(perforation: Str) -> List<Text> {
+  perforation.trim_prefix("perf ").replace("×", "x").split('x').map(side => copy side.trim())
 }
 
 fn key(feature: Feature, words: Str) -> Text {
@@ -60,9 +81,7 @@ fn key(feature: Feature, words: Str) -> Text {
 fn perforation_key(words: Str) -> Text {
   if words is "imperf" | "imperforate" { return "none" }
   var gauges = List<Gauge>()
-  for side in words.trim_prefix("perf ").replace("×", "x").split('x') {
-    gauges.push(read_gauge(side) else return words)
-  }
+  for side in sides(words) { gauges.push(read_gauge(side) else return words) }
 
   // Order matters: 14 x 15 is 14 along the top, and 15 x 14 is another variety.
   if gauges.all(gauge => gauge == gauges[0]) { gauges.truncate(1) }
@@ -70,7 +89,7 @@ fn perforation_key(words: Str) -> Text {
 }
 
 fn read_gauge(side: Str) -> Gauge? {
-  var digits = side.trim().replace(",", ".")
+  var digits = side.replace(",", ".")
   for (fraction, decimals) in fractions { digits = digits.replace(fraction, decimals) }
   Gauge.read(digits.replace(" .", "."))
 }
