@@ -127,6 +127,11 @@ test "a copy that's marked as not known never counts as a variety" with scenario
   })
 }
 
+test "a coil stamp, which is perforated one way only, is the same however it's written"
+    with scenarios {
+  expect_list("US 1,imperf x 8½,,1", "A,US 1,,Imperf × 8.5,,", "In all: missing 0 of 1 mandatory")
+}
+
 test "an empty catalog says so" with scenarios {
   expect_list("GB 1,,,1", "", "The catalog has no slots.")
 }
