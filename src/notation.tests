@@ -46,6 +46,32 @@ test "two gauges match just when they're the same number" {
   }
 }
 
+// One side of a stamp: a gauge in quarters, or none if it's imperforate.
+type Quarters = Int where 34 <= it <= 37
+data Side { quarters: Quarters?, spelling: u8, says_perf: Bool }
+
+fn Side.written(self) -> Text {
+  ways = match @quarters {
+    some(quarters) => spellings(quarters).map(way => if @says_perf { "perf {way}" } else { way })
+    none => "imperf|Imperforate|none".split('|').map(way => "{way}")
+  }
+
+  ways[Int(@spelling) % ways.size]
+}
+
+test "two perforations match just when both of their sides do" (
+  owned: [Side; 2],
+  other: [Side; 2],
+) {
+  times = each("x", " x ", " × ", " X ")
+  cell = owned.map(side => side.written()).join(times)
+  respelled = [0, 1].map(at => Side { ..other[at], quarters: owned[at].quarters })
+  expect is_same(:perforation, cell, respelled.map(side => side.written()).join("x"))
+  expect is_same(:perforation, cell, other.map(side => side.written()).join("x"))
+    == (owned.map(side => side.quarters) == other.map(side => side.quarters))
+  expect is_same(:perforation, cell, owned[0].written()) == (owned[0].quarters == owned[1].quarters)
+}
+
 test "a watermark ignores case and spacing, and having none is a variety" {
   expect is_same(:watermark, " crown\u{a0} ca", "Crown CA")
   expect is_same(:watermark, each("Unwatermarked", "unwmk"), "none")
