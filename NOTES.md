@@ -33,7 +33,7 @@
   `unknown` or `unidentified` in it, or is only marks, such as a dash or a ditto mark. So is a
   perforation with marks or `any` for one side. `any` in the inventory is unidentified.
 - `imperforate` and `none` mean `imperf`, and `unwatermarked` and `unwmk` mean no watermark. A
-  gauge may have a decimal comma, or `perf ` before it.
+  gauge may have a decimal comma, or `perf ` before it. Each side of `imperf x 8½` is read that way.
 - An inventory stamp that's in no set is ignored without a message.
 - A missing stamp's hint names at most three of the sets that hold her copies, and counts the rest.
 - Control characters in a file are printed as �.

@@ -67,7 +67,7 @@ fn is_only_marks(words: Str) -> Bool {
 }
 
 fn sides(perforation: Str) -> List<Text> {
-  perforation.trim_prefix("perf ").replace("×", "x").split('x').map(side => copy side.trim())
+  perforation.replace("×", "x").split('x').map(side => copy side.trim().trim_prefix("perf "))
 }
 
 fn key(feature: Feature, words: Str) -> Text {
@@ -79,13 +79,17 @@ fn key(feature: Feature, words: Str) -> Text {
 
 // What isn't a measurement, such as "rouletted 7", is compared as words.
 fn perforation_key(words: Str) -> Text {
-  if words is "imperf" | "imperforate" { return "none" }
-  var gauges = List<Gauge>()
-  for side in sides(words) { gauges.push(read_gauge(side) else return words) }
+  var keys = List<Text>()
+  for side in sides(words) { keys.push(side_key(side) else return words) }
 
   // Order matters: 14 x 15 is 14 along the top, and 15 x 14 is another variety.
-  if gauges.all(gauge => gauge == gauges[0]) { gauges.truncate(1) }
-  gauges.map(gauge => gauge.text().without_trailing_zeros()).join("x")
+  if keys.all(key => key == keys[0]) { keys.truncate(1) }
+  keys.join("x")
+}
+
+fn side_key(side: Str) -> Text? {
+  if side is "imperf" | "imperforate" | "none" { return "none" }
+  (try read_gauge(side)).text().without_trailing_zeros()
 }
 
 fn read_gauge(side: Str) -> Gauge? {
