@@ -3,10 +3,10 @@
 set -eu
 
 expect_total() {
-  "$PROGRAM" mine.csv sets.csv > out
+  timeout 30 "$PROGRAM" mine.csv sets.csv > out || { echo "failed, or took over 30 s"; exit 1; }
   total=$(tail -n 1 out)
   [ "$total" = "In all: missing $1" ] || { echo "expected $1, but got: $total"; exit 1; }
-  rows=$(grep -c '^  GB ' out)
+  rows=$(grep -c '^  GB ' out || true)
   [ "$rows" = "$2" ] || { echo "expected $2 stamps on the list, but got $rows"; exit 1; }
 }
 
@@ -50,3 +50,12 @@ awk 'BEGIN {
   }
 }'
 expect_total '2500 of 5000 mandatory' 2500
+
+# Prints a row as many times as its first argument says.
+repeat() { awk -v count="$1" -v row="$2" 'BEGIN { while (count--) print row }'; }
+
+# A row for each copy. Each of the later slots needs a copy that an earlier one has taken.
+start_files
+{ repeat 3000 'GB 1,14,Star,1'; repeat 3000 'GB 1,16,Star,1'; } >> mine.csv
+{ repeat 3000 'A,GB 1,,,Star,'; repeat 3000 'B,GB 1,,14,,'; } >> sets.csv
+expect_total '0 of 6000 mandatory' 0
