@@ -59,3 +59,17 @@ start_files
 { repeat 3000 'GB 1,14,Star,1'; repeat 3000 'GB 1,16,Star,1'; } >> mine.csv
 { repeat 3000 'A,GB 1,,,Star,'; repeat 3000 'B,GB 1,,14,,'; } >> sets.csv
 expect_total '0 of 6000 mandatory' 0
+
+# Whatever two sets demand, and whichever copies come first, the time stays far below the limit.
+# There are enough copies for both sets, but only if the first leaves the second those that it needs.
+for first_demand in , 14, ,Star; do
+  for second_demand in 14, ,Star 14,Star; do
+    for order in cat tac; do
+      case $first_demand in 14,) other=14,Crown ;; *) other=16,Star ;; esac
+      start_files
+      { repeat 3000 'GB 1,14,Star,1'; repeat 3000 "GB 1,$other,1"; } | $order >> mine.csv
+      { repeat 3000 "A,GB 1,,$first_demand,"; repeat 3000 "B,GB 1,,$second_demand,yes"; } >> sets.csv
+      expect_total '0 of 3000 mandatory, 0 of 3000 optional' 0
+    done
+  done
+done
