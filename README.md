@@ -99,5 +99,5 @@ wrong row put in anywhere, they have to be refused with its line.
 
 That a run finishes without crashing is only tested too, on damaged files and on very large ones.
 
-A catalog of 300,000 slots takes about a second and 400 MB. For any one stamp, time and memory grow
-with its inventory rows times its slots: 10,000 by 20,000 took 8 seconds and 2.5 GB.
+A catalog of 300,000 slots takes about a second and 400 MB. For any one stamp, time grows with its
+slots times the sum of its slots and inventory rows: 20,000 slots and 10,000 rows took 6 seconds.

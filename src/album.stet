@@ -1,6 +1,6 @@
 // Places a collection's copies in a catalog's slots.
 import ./matching { copies_used, filled_count }
-import ./stamps { Lot, Slot }
+import ./stamps { Demand, Lot, Slot }
 
 pub type Album {
   pub readonly lots: List<Lot>,
@@ -89,11 +89,7 @@ pub fn Album.new(take lots: List<Lot>, take slots: List<Slot>) -> Album {
     every earlier in 0..later { not outranks(slots[later], slots[earlier]) }
   }
 
-  problem = matching.Problem {
-    candidates: fitting_lots(lots, slots),
-    quantities: lots.map(lot => lot.quantity),
-  }
-
+  problem = matching_problem(lots, slots)
   lot_of = matching.assign(problem)
 
   // The mandatory slots come first, and the matching fills as many as it can of any first slots.
@@ -185,13 +181,40 @@ pub spec fn is_index(by_stamp: Map<Text, List<Size>>, lots: [Lot]) -> Bool {
     })
 }
 
-// Returns, for each slot, the positions of the lots that fit it.
-fn fitting_lots(lots: [Lot], slots: [Slot]) -> List<List<Size>> {
-  claim result.size == slots.size
-  claim every at, slot in slots { lists_what_fits(result[at], lots, slot) }
+// All that decides which copies fit a slot.
+type Kind = (Text, Demand, Demand)
+
+fn kind(slot: Slot) -> Kind { (slot.stamp, slot.perforation, slot.watermark) }
+
+fn matching_problem(lots: [Lot], slots: [Slot]) -> matching.Problem {
+  claim result.is_well_formed(), result.kind_of.size == slots.size
+  claim result.quantities == lots.map(lot => lot.quantity)
+  claim every at, slot in slots { lists_what_fits(result.candidates(at), lots, slot) }
 
   by_stamp = positions_by_stamp(lots)
-  slots.map(slot => lots_that_fit(slot, lots, by_stamp))
+  var kinds = Map<Kind, Size>(), kind_of = List<Size>(), fitting = List<List<Size>>()
+  for done, slot in slots {
+    invariant kind_of.size == done
+    invariant every positions in fitting {
+      every at in positions { at < lots.size }
+    }
+
+    invariant every at, known in kind_of {
+      known < fitting.size and lists_what_fits(fitting[known], lots, slots[at])
+    }
+
+    invariant every other: Slot {
+      if kinds.get(kind(other)) is some(known) {
+        known < fitting.size and lists_what_fits(fitting[known], lots, other)
+      }
+    }
+
+    known = kinds.get_or_insert(kind(slot), fitting.size)
+    if known == fitting.size { fitting.push(lots_that_fit(slot, lots, by_stamp)) }
+    kind_of.push(known)
+  }
+
+  matching.Problem { kind_of, fitting, quantities: lots.map(lot => lot.quantity) }
 }
 
 fn lots_that_fit(slot: Slot, lots: [Lot], by_stamp: Map<Text, List<Size>>) -> List<Size> {

@@ -3,29 +3,34 @@
 // copy for another but is never emptied, so the earlier slot wins when there isn't enough for both.
 part proofs/matching
 
+// Slots that demand the same are of one kind, so that a search goes through their lots only once.
 pub data Problem {
-  candidates: List<List<Size>>,  // For each slot, the lots that fit it.
-  quantities: List<Size>,        // For each lot, how many copies it has.
+  kind_of: List<Size>,        // For each slot, its kind.
+  fitting: List<List<Size>>,  // For each kind, the lots that fit it.
+  quantities: List<Size>,     // For each lot, how many copies it has.
 }
 
 pub spec fn Problem.is_well_formed(self) -> Bool {
-  every lots in @candidates {
-    every lot in lots { lot < @quantities.size }
-  }
+  (every kind in @kind_of { kind < @fitting.size })
+    and (every lots in @fitting {
+      every lot in lots { lot < @quantities.size }
+    })
 }
+
+pub spec fn Problem.candidates(self, slot: Int) -> [Size] { @fitting[@kind_of[slot]] }
 
 // Each slot is filled from a lot that fits it, and no lot gives more copies than it has.
 pub spec fn Problem.allows(self, lot_of: [Size?]) -> Bool {
-  lot_of.size <= @candidates.size
+  lot_of.size <= @kind_of.size
     and (every slot, filler in lot_of {
-      if filler is some(lot) { @candidates[slot].has(lot) }
+      if filler is some(lot) { @candidates(slot).has(lot) }
     })
     and (every lot, quantity in @quantities { copies_used(lot_of, lot) <= quantity })
 }
 
 // No lot that fits the slot has a copy to spare.
 pub spec fn Problem.are_used_up(self, lot_of: [Size?], slot: Int) -> Bool {
-  every lot in @candidates[slot] { copies_used(lot_of, lot) == @quantities[lot] }
+  every lot in @candidates(slot) { copies_used(lot_of, lot) == @quantities[lot] }
 }
 
 pub spec fn copies_used(lot_of: [Size?], lot: Int) -> Int {
@@ -49,7 +54,7 @@ type Search { wanted_by: Map<Size, Size>, spare: Size? }
 // Returns the lot that fills each slot, or none for a slot that stays empty.
 pub fn assign(problem: Problem) -> List<Size?> {
   proved require problem.is_well_formed()
-  claim result.size == problem.candidates.size and problem.allows(result)
+  claim result.size == problem.kind_of.size and problem.allows(result)
 
   // No placement fills more of the first `count` slots, whatever `count` is.
   claim every other: List<Size?> {
@@ -67,7 +72,7 @@ pub fn assign(problem: Problem) -> List<Size?> {
 
   claim every empty in 0..result.size {
     every holder, filler in result {
-      if result[empty] is none and filler is some(lot) and problem.candidates[empty].has(lot) {
+      if result[empty] is none and filler is some(lot) and problem.candidates(empty).has(lot) {
         holder < empty and problem.are_used_up(result, holder)
       }
     }
@@ -79,7 +84,7 @@ pub fn assign(problem: Problem) -> List<Size?> {
     closed_by: List.filled(problem.quantities.size, none),
   }
 
-  for slot in 0..problem.candidates.size {
+  for slot in 0..problem.kind_of.size {
     invariant matching.lot_of.size == slot and matching.is_consistent(problem)
 
     // This is what shows, at the end, that no other placement does better.
@@ -107,7 +112,7 @@ pub fn assign(problem: Problem) -> List<Size?> {
 
 // Adds the problem's next slot, and fills it if that can be done without emptying another.
 fn Matching.add_slot(edit self, problem: Problem) {
-  proved require @is_consistent(problem), @lot_of.size < problem.candidates.size
+  proved require @is_consistent(problem), @lot_of.size < problem.kind_of.size
   proved require @is_settled(problem)
   claim @is_consistent(problem), @is_settled(problem), @lot_of.size == old @lot_of.size + 1
 
@@ -149,24 +154,33 @@ fn Matching.search(self, problem: Problem, start: Size) -> Search {
     (every lot, _ in result.wanted_by { @holders[lot].size == problem.quantities[lot] })
       and (every slot in 0..@lot_of.size {
         if @is_reached(result.wanted_by, start, slot) {
-          @has_tried(result.wanted_by, problem.candidates[slot])
+          @has_tried(result.wanted_by, problem.candidates(slot))
         }
       })
   }
 
   var wanted_by = Map<Size, Size>(), queue: List<Size> = [start], done = 0
+  var tried_kinds = Set<Size>()
   while done < queue.size {
+    invariant every kind in tried_kinds { @has_tried(wanted_by, problem.fitting[kind]) }
     invariant @leads_back(problem, wanted_by, start)
     invariant every queued in queue { @is_reached(wanted_by, start, queued) }
 
     invariant queue.has(start), @has_queued(problem, wanted_by, queue), 0 <= done <= queue.size
-    invariant every at in 0..done { @has_tried(wanted_by, problem.candidates[queue[at]]) }
+    invariant every at in 0..done { @has_tried(wanted_by, problem.candidates(queue[at])) }
 
     slot = queue[done]
-    for tried, lot in problem.candidates[slot] {
+    kind = problem.kind_of[slot]
+    if tried_kinds.has(kind) {
+      done += 1
+      continue
+    }
+
+    for tried, lot in problem.fitting[kind] {
+      invariant every other in tried_kinds { @has_tried(wanted_by, problem.fitting[other]) }
       invariant queue.has(start), @has_queued(problem, wanted_by, queue)
-      invariant every at in 0..done { @has_tried(wanted_by, problem.candidates[queue[at]]) }
-      invariant @has_tried(wanted_by, problem.candidates[slot][..tried])
+      invariant every at in 0..done { @has_tried(wanted_by, problem.candidates(queue[at])) }
+      invariant @has_tried(wanted_by, problem.candidates(slot)[..tried])
       invariant @leads_back(problem, wanted_by, start)
       invariant every queued in queue { @is_reached(wanted_by, start, queued) }
       invariant done < queue.size and queue[done] == slot
@@ -177,6 +191,7 @@ fn Matching.search(self, problem: Problem, start: Size) -> Search {
       queue.append(@holders[lot].keys())
     }
 
+    tried_kinds.add(kind)
     done += 1
   }
 
@@ -212,7 +227,7 @@ fn Matching.shift_copies(
 
 // Fills the slot from this lot, and returns the lot that gets a copy back.
 fn Matching.move(edit self, problem: Problem, slot: Size, lot: Size) -> Size? {
-  proved require @is_consistent(problem), slot < @lot_of.size, problem.candidates[slot].has(lot)
+  proved require @is_consistent(problem), slot < @lot_of.size, problem.candidates(slot).has(lot)
   proved require @holders[lot].size < problem.quantities[lot]
   claim @is_consistent(problem)
   claim result == (old @lot_of)[slot], @lot_of == (old @lot_of).with_item_at(slot, some(lot))

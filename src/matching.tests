@@ -1,10 +1,16 @@
+// `candidates` has the lots that fit each slot. Slots with the same ones are of one kind.
+fn problem_of(candidates: List<List<Size>>, take quantities: List<Size>) -> Problem {
+  fitting = Set.of(candidates).keys()
+  kind_of: List<Size> = candidates.map(lots => fitting.find(lots) else panic("each has its kind"))
+  Problem { kind_of, fitting, quantities }
+}
+
 test "an earlier slot gives up its copy if it can take another" {
-  expect assign(Problem { candidates: [[0, 1], [0]], quantities: [1, 1] }) == [some(1), some(0)]
+  expect assign(problem_of([[0, 1], [0]], [1, 1])) == [some(1), some(0)]
 }
 
 test "a lot fills as many slots as it has copies, and the earliest win" {
-  expect assign(Problem { candidates: [[0, 1], [0], [0]], quantities: [2, 0] })
-    == [some(0), some(0), none]
+  expect assign(problem_of([[0, 1], [0], [0]], [2, 0])) == [some(0), some(0), none]
 }
 
 test "copies shift along a chain of any length" {
@@ -13,7 +19,7 @@ test "copies shift along a chain of any length" {
   for slot in 0..length { candidates.push([slot, slot + 1]) }
   candidates.push([0])
 
-  lot_of = assign(Problem { candidates, quantities: List.filled(length + 1, 1) })
+  lot_of = assign(problem_of(candidates, List.filled(length + 1, 1)))
   expect lot_of[length] == 0
   for slot in 0..length { expect lot_of[slot] == slot + 1 }
 }
@@ -48,7 +54,7 @@ test "it fills the same slots as trying every way" (fits: [[Bool; 4]; 7], stock:
   }
 
   var quantities: List<Size> = stock.map(n => Size(n))
-  lot_of = assign(Problem { candidates, quantities })
+  lot_of = assign(problem_of(candidates, quantities))
   expect lot_of.map(lot => lot is not none) == best_by_trial(candidates, edit quantities, 0)
   for slot, filler in lot_of {
     if filler is some(lot) { expect fits[slot][lot] }

@@ -27,9 +27,9 @@ spec fn Matching.is_settled(self, problem: Problem) -> Bool {
 
 spec fn Matching.is_slot_settled(self, problem: Problem, slot: Int) -> Bool {
   match @lot_of[slot] {
-    none => @are_closed(problem.candidates[slot], slot)
+    none => @are_closed(problem.candidates(slot), slot)
     some(lot) => if @closed_by[lot] is some(closer) {
-      slot < closer and @are_closed(problem.candidates[slot], closer)
+      slot < closer and @are_closed(problem.candidates(slot), closer)
     }
   }
 }
@@ -49,8 +49,8 @@ spec fn Matching.leads_back(
     lot < @closed_by.size
       and @closed_by[lot] is none
       and @is_reached(wanted_by, start, slot)
-      and slot < problem.candidates.size
-      and problem.candidates[slot].has(lot)
+      and slot < problem.kind_of.size
+      and problem.candidates(slot).has(lot)
   }
 }
 
