@@ -52,6 +52,9 @@ fn run(options: Options) {
     sheets.read_inventory returned _ and sheets.read_catalog returned _
   }
 
+  // And that's the only way that it prints.
+  claim never uses Stdout except [io.with_stdout]
+
   // What's printed is the list for just what was read, and it's printed in full.
   claim if succeeds {
     any sheets.read_inventory(_) returned lots {
@@ -70,7 +73,9 @@ fn run(options: Options) {
 }
 
 fn main() -> u8 {
-  claim if run failed _ { result != 0 }
+  // Given two files, it exits with 0 just when their list was printed.
+  claim cli.read called
+  claim if cli.read returned _ { (result == 0) == (run returned _) }
 
   options = cli.read<Options>("wantlist") catch e { return cli.report(e) }
   run(options) catch failure {
