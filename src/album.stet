@@ -195,9 +195,6 @@ fn matching_problem(lots: [Lot], slots: [Slot]) -> matching.Problem {
   var kinds = Map<Kind, Size>(), kind_of = List<Size>(), fitting = List<List<Size>>()
   for done, slot in slots {
     invariant kind_of.size == done
-    invariant every positions in fitting {
-      every at in positions { at < lots.size }
-    }
 
     invariant every at, known in kind_of {
       known < fitting.size and lists_what_fits(fitting[known], lots, slots[at])
