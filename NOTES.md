@@ -6,6 +6,14 @@
 - **Is a half-identified stamp unidentified?** Here perforation and watermark are judged apart. A
   copy with a measured perforation and an unchecked watermark fills a slot that demands only that
   perforation, and never one that demands a watermark.
+- **Should she be told of an inventory stamp that's in no set?** Here she isn't, since most of a
+  collection may be outside her sets. But `gb 1` or `GB1` for `GB 1` then sends her to buy a stamp
+  that she owns. A warning could name just the near misses.
+- **Should a variety that no slot demands get a warning?** Any words are taken for a variety. So
+  `Perf. 14`, `Imperf.`, `no watermark` and `rouletted 7½` don't match `14`, `imperf`, `none` and
+  `rouletted 7.5`, and `n/a` or `not checked` counts as identified. She gets no hint about that copy.
+- **Should a column with no heading be refused if it has something in it?** Here it's ignored. If it
+  holds the country, a US `1` counts as any other `1`.
 
 ## Rules that must always hold
 1. One physical copy never fills two slots.
@@ -35,5 +43,6 @@
 - `imperforate` and `none` mean `imperf`, and `unwatermarked` and `unwmk` mean no watermark. A
   gauge may have a decimal comma, or `perf ` before it. Each side of `imperf x 8½` is read that way.
 - An inventory stamp that's in no set is ignored without a message.
+- A mistake in a row of several lines is reported at the first of them.
 - A missing stamp's hint names at most three of the sets that hold her copies, and counts the rest.
 - Control characters in a file are printed as �.

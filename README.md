@@ -26,12 +26,13 @@ In all: missing 3 of 8 mandatory, 1 of 1 optional
 ```
 
 Complete sets are left out. The exit code is 0 for a list, 1 for a mistake in a file, 2 for a wrong
-command line or a file that can't be read, and 3 if the list couldn't be written.
+command line or a file that can't be read, and 3 if the list couldn't be written. If a pipe's reader
+goes away, as `head` does, it's 141.
 
 ## The two files
 Both are CSV in UTF-8, separated by commas, semicolons, tabs or bars. The first row has all of the
 headings below, in any order. A column is ignored if its heading is blank or begins with "note". Any
-other heading is refused.
+other heading is refused. Write each cell out in full, since a ditto mark isn't understood.
 
 | [Inventory](example/inventory.csv) | |
 |-|-|
@@ -48,8 +49,9 @@ other heading is refused.
 | `optional` | `yes`, or for a mandatory slot `no` or blank. |
 
 Write `imperf` for no perforation, and `none` for no watermark. `12½`, `12 1/2` and `12.5` are the
-same, and so are `14` and `14 x 14`, but `14 x 15` isn't `15 x 14`. Watermarks, and perforations
-such as `rouletted 7`, are compared as words, whatever their case.
+same, and so are `14` and `14 x 14`, but `14 x 15` isn't `15 x 14`. One side may be `imperf`, as in
+`imperf x 8½`. Watermarks, and perforations such as `rouletted 7`, are compared as words, whatever
+their case, so spell them the same in both files.
 
 ## When slots compete for a copy
 As many mandatory slots as possible are filled, and then as many optional ones as possible. Where
@@ -90,12 +92,14 @@ tries every placement, apart from spacing and the order of the names in a hint.
   accepted. What's printed is then the list for what they read.
 - A file is accepted only if the CSV library got to its end without an error. There are then as many
   lots or slots as the rows that were found below the headings.
-- If a file can't be read or is refused, or the list can't be written, the exit code isn't 0.
+- Given two files, it exits with 0 just when the whole list was written. So if a file can't be read
+  or is refused, the exit code isn't 0.
 
 Only tested: finding the separator and the rows, skipping blank ones, what each cell means and which
 spellings are the same, which mistakes are refused, line numbers, and which exit code is which.
 Generated files, in many layouts, have to give exactly one right lot or slot for each row. With a
-wrong row put in anywhere, they have to be refused with its line.
+wrong row put in anywhere, they have to be refused with its line. With stray quotes in two rows,
+which CSV would read as one, they have to be refused too.
 
 That a run finishes without crashing is only tested too, on damaged files and on very large ones.
 
