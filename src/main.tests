@@ -4,12 +4,24 @@ import server/scenarios { CommandResult, run_command, start_command, write_file 
 const inventory_headings = "stamp,perforation,watermark,quantity\n"
 const catalog_headings = "set,stamp,description,perforation,watermark,optional\n"
 
-// Runs a test's commands on a machine whose two files have these rows.
-fn with_files(owned: Str, listed: Str, scene: fn()) {
+// Runs a test's commands on a machine that has these two files.
+fn with_whole_files(inventory: Str, catalog: Str, scene: fn()) {
   scenarios.run(main, autostart: false, () => {
-    write_file("mine.csv", "{inventory_headings}{owned}")
-    write_file("sets.csv", "{catalog_headings}{listed}")
+    write_file("mine.csv", inventory)
+    write_file("sets.csv", catalog)
     scene()
+  })
+}
+
+// The same, for files that have the usual headings and these rows.
+fn with_files(owned: Str, listed: Str, scene: fn()) {
+  with_whole_files("{inventory_headings}{owned}", "{catalog_headings}{listed}", scene)
+}
+
+fn expect_refusal(inventory: Str, catalog: Str, message: Str) {
+  with_whole_files(inventory, catalog, () => {
+    expect run_command("mine.csv sets.csv")
+      == CommandResult { exit_code: 1, stderr: "wantlist: {message}\n" }
   })
 }
 
@@ -155,6 +167,28 @@ test "a mistake in either file stops the list" with scenarios {
     expect run_command("mine.csv sets.csv")
       == CommandResult { exit_code: 1, stderr: "wantlist: sets.csv, line 3: the set is blank\n" }
   })
+}
+
+test "a column with no heading is refused at the first row that has something in it"
+    with scenarios {
+  advice = "move it to a column that has one"
+  expect_refusal(
+    ",{inventory_headings}US,1,,,1\n",
+    ",{catalog_headings}GB,A,1,1d black,,,\n",
+    "mine.csv, line 2: \"US\" is in column 1, which has no heading; {advice}",
+  )
+
+  catalog = """
+    set,stamp,description,perforation,watermark,optional,
+    A,GB 1,1d black,,,,\u{20}
+    A,GB 2,2d blue,,,,inverted
+    A,GB 3,1d red,,,,used
+    """
+  expect_refusal(
+    "stamp,perforation,watermark,quantity,\nGB 1,,,1,\n",
+    catalog,
+    "sets.csv, line 3: \"inverted\" is in column 7, which has no heading; {advice}",
+  )
 }
 
 test "a file that can't be read, or a wrong command line, exits with 2" with scenarios {
