@@ -367,6 +367,53 @@ test "a wrong row anywhere in a drawn catalog is refused, with its line" (
   expect catalog_mistake(sheet.saved()).cut(':').0 == "{line}"
 }
 
+// The heading of a column that's none of the file's own.
+table Spare | heading: Str      | is_for_notes: Bool {
+  blank     | ""                | false
+  spaces    | "  "              | false
+  unseen    | "\u{200b}"        | false
+  notes     | "Notes"           | true
+  condition | "note: condition" | true
+}
+
+// What such a column has in each of three rows.
+data SpareColumn { kind: Spare, position: u8, cells: [Words?; 3] }
+type SpareColumns = List<SpareColumn> where it.size <= 3
+
+fn spliced(take cells: List<Text>, spares: [SpareColumn], row: Int?) -> List<Text> {
+  for spare in spares {
+    cell = if row is some(at) { spare.cells[at]?.typed else " " } else { spare.kind.heading }
+    cells.insert(Int(spare.position) % (cells.size + 1), cell)
+  }
+
+  cells
+}
+
+test "only a notes column may hold something that isn't read" (
+  layout: Layout,
+  spares: SpareColumns,
+  owned: [InventoryRow; 3],
+  listed: [CatalogRow; 3],
+) {
+  is_catalog = each(false, true)
+  headings = if is_catalog { catalog_columns } else { inventory_columns + ["notes"] }
+  var sheet = Sheet(layout, :no_gap, spliced(headings, spares, none)), unread = List<Size>()
+  for at in 0..3 {
+    cells = if is_catalog { listed[at].cells() } else { owned[at].cells() }
+    line = sheet.add_row(owned[at].gap, spliced(cells, spares, at))
+    if spares.any(spare => not spare.kind.is_for_notes and spare.cells[at] is not none) {
+      unread.push(line)
+    }
+  }
+
+  text = sheet.saved()
+  verdict = if is_catalog { catalog_mistake(text) } else { inventory_mistake(text) }
+  match unread.first() {
+    some(line) => expect verdict.cut(':').0 == "{line}" and verdict.contains("no heading")
+    none => expect verdict == "accepted"
+  }
+}
+
 // A cell that has a quote of its own, which a spreadsheet would have doubled.
 table Stray | typed: Str {
   ditto     | "\""
