@@ -12,8 +12,6 @@
 - **Should a variety that no slot demands get a warning?** Any words are taken for a variety. So
   `Perf. 14`, `Imperf.`, `no watermark` and `rouletted 7½` don't match `14`, `imperf`, `none` and
   `rouletted 7.5`, and `n/a` or `not checked` counts as identified. She gets no hint about that copy.
-- **Should a column with no heading be refused if it has something in it?** Here it's ignored. If it
-  holds the country, a US `1` counts as any other `1`.
 
 ## Rules that must always hold
 1. One physical copy never fills two slots.
@@ -23,6 +21,7 @@
 4. I'm never sent to buy my rare variety because it was spent on a slot that a spare copy would fill.
 5. Every slot that's left empty is on the list, once, under its set, and nothing else is.
 6. A mistake in my files is reported with its line. I never get a list from half-read files.
+7. Only a notes column may hold something that isn't read.
 
 ## Other rules
 - Spaces at the ends of a cell don't count, and a run of spaces or line breaks inside one is a space.

@@ -31,8 +31,9 @@ goes away, as `head` does, it's 141.
 
 ## The two files
 Both are CSV in UTF-8, separated by commas, semicolons, tabs or bars. The first row has all of the
-headings below, in any order. A column is ignored if its heading is blank or begins with "note". Any
-other heading is refused. Write each cell out in full, since a ditto mark isn't understood.
+headings below, in any order. A column is ignored if its heading begins with "note". Any other
+heading is refused, and so is a column with no heading, unless it's empty. Write each cell out in
+full, since a ditto mark isn't understood.
 
 | [Inventory](example/inventory.csv) | |
 |-|-|

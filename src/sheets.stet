@@ -105,13 +105,13 @@ fn read_rows(text: Str, columns: [Text]) -> List<Row> {
   var reader = csv.reader(text, separator)
   headings = next_cells(edit reader, separator) else List<Text>()
   positions = find_columns(headings.map(heading => heading.lower_ascii()), columns, reader.line)
-  rows_to_end(edit reader, separator, headings.size, columns, positions)
+  rows_to_end(edit reader, separator, headings, columns, positions)
 }
 
 fn rows_to_end(
   edit reader: csv.Reader,
   separator: csv.Separator,
-  width: Size,
+  headings: [Text],
   columns: [Text],
   positions: [Size],
 ) -> List<Row> {
@@ -130,15 +130,30 @@ fn rows_to_end(
     invariant rows.size == next_cells.calls.size
 
     line = reader.line
-    if cells.size != width {
-      found = cells.size.with_noun("cell")
-      fail Mistake { line, message: "this row has {found}, but there are {width} headings" }
-    }
-
+    check_under_headings(cells, headings, line)
     rows.push(Row { line, columns, cells: positions.map(at => cells[at]) })
   }
 
   rows
+}
+
+// A cell with no heading wouldn't be read, and it could be what tells two stamps apart.
+fn check_under_headings(cells: [Text], headings: [Text], line: Size) {
+  claim succeeds
+    == (cells.size == headings.size
+      and every at, cell in cells { cell.is_empty() or not headings[at].is_empty() })
+
+  if cells.size != headings.size {
+    found = cells.size.with_noun("cell")
+    fail Mistake { line, message: "this row has {found}, but there are {headings.size} headings" }
+  }
+
+  for at, cell in cells {
+    if headings[at].is_empty() and not cell.is_empty() {
+      problem = "\"{cell}\" is in column {at + 1}, which has no heading"
+      fail Mistake { line, message: "{problem}; move it to a column that has one" }
+    }
+  }
 }
 
 const separators: List<csv.Separator> = [',', ';', '\t', '|']
@@ -200,8 +215,8 @@ fn is_several_rows(cells: [Text], separator: csv.Separator) -> Bool {
   false
 }
 
-// Every column has to be there, and no other but notes. To overlook a "country" column, or a
-// misspelled "watermark", would count a copy as something that it isn't.
+// Every column has to be there, and no other heading but notes. To overlook a "country" column, or
+// a misspelled "watermark", would count a copy as something that it isn't.
 fn find_columns(headings: [Text], columns: [Text], line: Size) -> List<Size> {
   for heading in headings {
     if heading.is_empty() or heading.starts_with("note") { continue }
