@@ -144,6 +144,43 @@ test "a coil stamp, which is perforated one way only, is the same however it's w
   expect_list("US 1,imperf x 8½,,1", "A,US 1,,Imperf × 8.5,,", "In all: missing 0 of 1 mandatory")
 }
 
+test "the usual spellings of a variety are understood in both files" with scenarios {
+  owned = """
+    GB 1,Perf. 14,No wmk.,1
+    GB 2,P12-1/2 x p. 14,Unwmkd,1
+    GB 3,Imperf. x perf8½,no watermark,1
+    GB 4,15 x 14,Crown/Anchor,1
+    GB 5,Not checked,N/A,1
+    GB 6,P15,unwmk.,1
+    """
+  listed = """
+    A,GB 1,1d red,14,none,
+    A,GB 2,2d blue,12½ x 14,unwatermarked,
+    A,GB 3,3d rose,imperf x 8.5,none,
+    A,GB 4,4d green,P15 x P14,crown/anchor,
+    A,GB 5,5d black,14,Star,
+    A,GB 6,6d lilac,Perf. 14,No watermark,
+    """
+  list = """
+    A: missing 2 of 6 mandatory
+      Stamp  Description  Perforation  Watermark
+      GB 5   5d black     14           Star
+          Check before buying: a copy that you haven't fully identified could be this.
+      GB 6   6d lilac     Perf. 14     No watermark
+
+    In all: missing 2 of 6 mandatory
+    """
+  expect_list(owned, listed, list)
+}
+
+test "a slot can't demand \"n/a\"" with scenarios {
+  expect_refusal(
+    "{inventory_headings}GB 4,14,n/a,1\n",
+    "{catalog_headings}A,GB 3,3d rose,14,Star,\nA,GB 4,4d green,14,n/a,\n",
+    "sets.csv, line 3: the watermark \"n/a\" should be a variety, \"none\" or \"any\"",
+  )
+}
+
 test "an empty catalog says so" with scenarios {
   expect_list("GB 1,,,1", "", "The catalog has no slots.")
 }
