@@ -28,32 +28,36 @@ test "different perforations stay different" {
 fn spellings(quarters: Int) -> List<Text> {
   endings = match quarters % 4 {
     0 => "|.0|,00"
-    1 => "¼| ¼| 1/4|.25|,25"
-    2 => "½| ½| 1/2|.5|,50"
-    else => "¾| ¾| 3/4|.75|,75"
+    1 => "¼| ¼|-¼| 1/4|-1/4|.25|,25"
+    2 => "½| ½|-½| 1/2|-1/2|.5|,50"
+    else => "¾| ¾|-¾| 3/4|-3/4|.75|,75"
   }
 
-  endings.split('|').map(ending => "{quarters / 4}{ending}")
+  starts = "|perf|Perf |PERF.|perf. |P|p |p.|P. ".split('|').list()
+  starts.flat_map(start => endings.split('|').map(ending => "{start}{quarters / 4}{ending}"))
 }
 
 test "two gauges match just when they're the same number" {
   for owned in 36..68 {
+    plain = spellings(owned)[0]
+    for cell in spellings(owned) {
+      expect is_same(:perforation, cell, plain) and is_same(:perforation, plain, cell)
+    }
+
     for listed in 36..68 {
-      for cell in spellings(owned) {
-        expect is_same(:perforation, cell, spellings(listed)[0]) == (owned == listed)
-      }
+      expect is_same(:perforation, plain, spellings(listed)[0]) == (owned == listed)
     }
   }
 }
 
 // One side of a stamp: a gauge in quarters, or none if it's imperforate.
 type Quarters = Int where 34 <= it <= 37
-data Side { quarters: Quarters?, spelling: u8, says_perf: Bool }
+data Side { quarters: Quarters?, spelling: u8 }
 
 fn Side.written(self) -> Text {
   ways = match @quarters {
-    some(quarters) => spellings(quarters).map(way => if @says_perf { "perf {way}" } else { way })
-    none => "imperf|Imperforate|none".split('|').map(way => "{way}")
+    some(quarters) => spellings(quarters)
+    none => "imperf|Imperf.|Imperforate|none".split('|').map(way => "{way}")
   }
 
   ways[Int(@spelling) % ways.size]
@@ -70,6 +74,40 @@ test "two perforations match just when both of their sides do" (
   expect is_same(:perforation, cell, other.map(side => side.written()).join("x"))
     == (owned.map(side => side.quarters) == other.map(side => side.quarters))
   expect is_same(:perforation, cell, owned[0].written()) == (owned[0].quarters == owned[1].quarters)
+}
+
+test "a side may be respelled also when the other is in words" (side: Side, spelling: u8) {
+  (one, other) = (side.written(), Side { ..side, spelling }.written())
+  expect is_same(:perforation, "{one} x rouletted 7", "{other} x Rouletted 7")
+  expect is_same(:perforation, "rouletted 7 x {one}", "rouletted 7 x {other}")
+  expect not is_same(:perforation, "{one} x rouletted 7", "rouletted 7 x {other}")
+  expect not is_same(:perforation, "{one} x rouletted 7½", "{other} x rouletted 7.5")
+}
+
+test "what only resembles a known spelling isn't guessed at" {
+  expect not is_same(:perforation, each("pf 14", "perf p14", "p-14", "p+14", "p,14", "14p"), "14")
+  expect not is_same(:perforation, each("12-1/20", "12-5", "12--1/2", "12-2/4"), "12.5")
+  expect not is_same(:perforation, each("imp.", "imperf..", "p imperf", "unwmk"), "imperf")
+  expect not is_same(:perforation, "pin 14", "in 14")
+  expect not is_same(:watermark, each("no wm", "unwmk..", "none.", "imperf."), "none")
+  expect not is_same(:watermark, each("P14", "14."), "14")
+}
+
+const no_watermark: List<Text> = [
+  "none",
+  "Unwatermarked",
+  "No watermark",
+  "no watermark.",
+  "NO WMK",
+  "no wmk.",
+  "unwmk",
+  "Unwmk.",
+  "unwmkd",
+  "UNWMKD.",
+]
+
+test "having no watermark is the same however it's written" {
+  expect is_same(:watermark, each(no_watermark), each(no_watermark))
 }
 
 test "a watermark ignores case and spacing, and having none is a variety" {
@@ -95,6 +133,13 @@ test "a doubt or a guess is unidentified, and can't be demanded" {
 
 fn is_doubt(feature: Feature, cell: Str) -> Bool {
   read_finding(feature, cell) == :unidentified and read_demand(feature, cell) is none
+}
+
+test "a whole cell that says she hasn't looked names no variety" {
+  feature = each(Feature.all)
+  cell = each("n/a", "N/A", "not checked", " Not  Checked ", "unchecked", "UNCHECKED")
+  expect is_doubt(feature, cell)
+  expect is_same(feature, "Crow{cell}nchor", "Crow{cell}nchor")
 }
 
 test "marks alone never name a variety" (feature: Feature, first: u8, rest: List<u8>) {
