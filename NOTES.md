@@ -10,8 +10,7 @@
   collection may be outside her sets. But `gb 1` or `GB1` for `GB 1` then sends her to buy a stamp
   that she owns. A warning could name just the near misses.
 - **Should a variety that no slot demands get a warning?** Any words are taken for a variety. So
-  `Perf. 14`, `Imperf.`, `no watermark` and `rouletted 7½` don't match `14`, `imperf`, `none` and
-  `rouletted 7.5`, and `n/a` or `not checked` counts as identified. She gets no hint about that copy.
+  `rouletted 7½` doesn't match `rouletted 7.5`. She gets no hint about that copy.
 
 ## Rules that must always hold
 1. One physical copy never fills two slots.
@@ -22,6 +21,7 @@
 5. Every slot that's left empty is on the list, once, under its set, and nothing else is.
 6. A mistake in my files is reported with its line. I never get a list from half-read files.
 7. Only a notes column may hold something that isn't read.
+8. Respelling a variety in any of the ways that README.md lists never changes which slots are filled.
 
 ## Other rules
 - Spaces at the ends of a cell don't count, and a run of spaces or line breaks inside one is a space.
@@ -39,8 +39,11 @@
 - A variety is unidentified in the inventory, and refused in the catalog, if it has a question mark,
   `unknown` or `unidentified` in it, or is only marks, such as a dash or a ditto mark. So is a
   perforation with marks or `any` for one side. `any` in the inventory is unidentified.
-- `imperforate` and `none` mean `imperf`, and `unwatermarked` and `unwmk` mean no watermark. A
-  gauge may have a decimal comma, or `perf ` before it. Each side of `imperf x 8½` is read that way.
+- `n/a`, `not checked` and `unchecked` are refused in the catalog. They only count as a whole cell.
+- `imperforate` and `none` mean `imperf`, also for one side, and `unwatermarked` means no watermark.
+  A gauge may have a decimal comma, and `12-½` is `12½`.
+- A side that's a gauge or `imperf` is read as one even if the other side is in words. So
+  `P14 x rouletted 7` is `14 x rouletted 7`.
 - An inventory stamp that's in no set is ignored without a message.
 - A mistake in a row of several lines is reported at the first of them.
 - A missing stamp's hint names at most three of the sets that hold her copies, and counts the rest.

@@ -38,7 +38,7 @@ full, since a ditto mark isn't understood.
 | [Inventory](example/inventory.csv) | |
 |-|-|
 | `stamp` | Its name in your catalog, with the country, such as `GB 43`. Case matters, since `12a` and `12A` are different stamps. |
-| `perforation`, `watermark` | What it is. If you haven't identified it, leave it blank or write `?`. A guess such as `Star?` is unidentified too. |
+| `perforation`, `watermark` | What it is. If you haven't identified it, leave it blank or write `?`, `n/a`, `not checked` or `unchecked`. A guess such as `Star?` is unidentified too. |
 | `quantity` | A whole number, 0 or more. Rows for the same stamp add up. |
 
 | [Catalog](example/catalog.csv), one row for each slot | |
@@ -49,10 +49,17 @@ full, since a ditto mark isn't understood.
 | `perforation`, `watermark` | What the slot demands. Blank or `any` accepts anything, even an unidentified copy. |
 | `optional` | `yes`, or for a mandatory slot `no` or blank. |
 
-Write `imperf` for no perforation, and `none` for no watermark. `12½`, `12 1/2` and `12.5` are the
-same, and so are `14` and `14 x 14`, but `14 x 15` isn't `15 x 14`. One side may be `imperf`, as in
-`imperf x 8½`. Watermarks, and perforations such as `rouletted 7`, are compared as words, whatever
-their case, so spell them the same in both files.
+These spellings are understood in both files, in any letter case:
+- **A gauge:** `12½`, `12 1/2`, `12-1/2` and `12.5` are the same. It may follow `perf`, `perf.`, `p`
+  or `p.`, with or without a space.
+- **No perforation:** `imperf` or `imperf.`.
+- **Two sides,** each in any of those ways, as in `imperf x P8½`. `14 x 14` is `14`, but `14 x 15`
+  isn't `15 x 14`.
+- **No watermark:** `none`. Or `no watermark`, `no wmk`, `unwmk` or `unwmkd`, with or without a final
+  full stop.
+
+Other words are compared as words, whatever their case, so spell them the same in both files.
+`Lg Crown` isn't `Large Crown`, and `rouletted 7½` isn't `rouletted 7.5`.
 
 ## When slots compete for a copy
 As many mandatory slots as possible are filled, and then as many optional ones as possible. Where

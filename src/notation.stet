@@ -17,6 +17,9 @@ const fractions: List<(Text, Text)> = [
   (" 3/4", ".75"),
 ]
 
+const perf_words: List<Text> = ["perf.", "perf", "p.", "p"]
+const no_watermark_words: List<Text> = ["no watermark", "no wmk", "unwmk", "unwmkd"]
+
 // Puts the text on one line, with a single space between words and none at the ends. Invisible
 // characters, which often come with pasted text, are left out.
 pub fn tidy(text: Str) -> Text {
@@ -47,8 +50,11 @@ fn is_open(words: Str) -> Bool { words is "" | "any" }
 // A perforation isn't known until every side of it is.
 fn is_doubtful(feature: Feature, words: Str) -> Bool {
   if is_open(words) { return false }
-  if has_doubt(words) { return true }
-  feature is :perforation and sides(words).any(side => side == "any" or is_only_marks(side))
+  if words is "n/a" | "not checked" | "unchecked" or has_doubt(words) { return true }
+  feature is :perforation and sides(words).any(side => {
+    bare = without_perf(side)
+    bare == "any" or is_only_marks(bare)
+  })
 }
 
 fn has_doubt(words: Str) -> Bool {
@@ -67,20 +73,41 @@ fn is_only_marks(words: Str) -> Bool {
 }
 
 fn sides(perforation: Str) -> List<Text> {
-  perforation.replace("×", "x").split('x').map(side => copy side.trim().trim_prefix("perf "))
+  perforation.replace("×", "x").split('x').map(side => copy side.trim())
+}
+
+// Only "perf " is dropped whatever follows it. The others need a number, or "pin 7" would be "in
+// 7".
+fn without_perf(side: Str) -> Str {
+  for word in perf_words {
+    rest = (side.strip_prefix(word) else continue).trim_start()
+    if rest.chars.first() is some('0'..='9' | '¼'..='¾') { return rest }
+  }
+
+  side.trim_prefix("perf ")
 }
 
 fn key(feature: Feature, words: Str) -> Text {
   match feature {
     :perforation => perforation_key(words)
-    :watermark => if words is "unwatermarked" | "unwmk" { "none" } else { words }
+    :watermark => if is_no_watermark(words) { "none" } else { words }
   }
 }
 
-// What isn't a measurement, such as "rouletted 7", is compared as words.
+fn is_no_watermark(words: Str) -> Bool {
+  words == "unwatermarked" or no_watermark_words.has(words.trim_suffix("."))
+}
+
+// What isn't a measurement, such as "rouletted 7", is compared as words, also on just one side.
 fn perforation_key(words: Str) -> Text {
-  var keys = List<Text>()
-  for side in sides(words) { keys.push(side_key(side) else return words) }
+  var keys = List<Text>(), has_measurement = false
+  for side in sides(words) {
+    measurement = side_key(side)
+    if measurement is not none { has_measurement = true }
+    keys.push(measurement else side)
+  }
+
+  if not has_measurement { return words }
 
   // Order matters: 14 x 15 is 14 along the top, and 15 x 14 is another variety.
   if keys.all(key => key == keys[0]) { keys.truncate(1) }
@@ -88,12 +115,20 @@ fn perforation_key(words: Str) -> Text {
 }
 
 fn side_key(side: Str) -> Text? {
-  if side is "imperf" | "imperforate" | "none" { return "none" }
-  (try read_gauge(side)).text().without_trailing_zeros()
+  bare = without_perf(side)
+  if bare is "imperf" | "imperf." | "imperforate" | "none" { return "none" }
+  (try read_gauge(bare)).text().without_trailing_zeros()
 }
 
 fn read_gauge(side: Str) -> Gauge? {
-  var digits = side.replace(",", ".")
+  var digits = without_hyphen(side).replace(",", ".")
   for (fraction, decimals) in fractions { digits = digits.replace(fraction, decimals) }
   Gauge.read(digits.replace(" .", "."))
+}
+
+// Turns "12-1/2" into "12 1/2".
+fn without_hyphen(side: Str) -> Text {
+  (whole, some(rest)) = side.cut('-') else return side
+  is_fraction = fractions.any(((fraction, _)) => fraction.trim() == rest)
+  if is_fraction and whole.parse_digits(10) is not none { "{whole} {rest}" } else { side }
 }
