@@ -181,6 +181,43 @@ test "a slot can't demand \"n/a\"" with scenarios {
   )
 }
 
+test "a missing stamp points to the first row that nearly has its name" with scenarios {
+  owned = """
+    GB1,,,0
+    gb 1,16,Star,1
+    G.B.-1,,,1
+    GB 12a,,,2
+    U.S. 3,,,1
+    US 3,,,1
+    GB 22,,,1
+    """
+  listed = """
+    A,GB 1,1d black,imperf,,
+    A,GB 12a,1d red,,,
+    A,GB 12A,1d orange,,,
+    A,GB 2,2d blue,,,
+    B,US 3,5c brown,,,
+    C,US 3,5c brown,,,yes
+    """
+  list = """
+    A: missing 3 of 4 mandatory
+      Stamp   Description  Perforation  Watermark
+      GB 1    1d black     imperf       any
+          Check the name: line 3 of your inventory has "gb 1".
+      GB 12A  1d orange    any          any
+      GB 2    2d blue      any          any
+
+    C: missing 1 of 1 optional
+      Stamp  Description  Perforation  Watermark
+      US 3   5c brown     any          any        (optional)
+          What you own of this is counted in: B
+          Check the name: line 6 of your inventory has "U.S. 3".
+
+    In all: missing 3 of 5 mandatory, 1 of 1 optional
+    """
+  expect_list(owned, listed, list)
+}
+
 test "an empty catalog says so" with scenarios {
   expect_list("GB 1,,,1", "", "The catalog has no slots.")
 }
