@@ -5,7 +5,8 @@ import ./sheets
 type Trait = blank | first | second
 type Quantity = Int where 0 <= it <= 2
 data Variety { is_other_stamp: Bool, perforation: Trait, watermark: Trait }
-data Owned { variety: Variety, quantity: Quantity }
+type Naming = right | spaced | dotted | slashed
+data Owned { variety: Variety, quantity: Quantity, naming: Naming }
 type SetName = reds | blues | greens
 data Listed { variety: Variety, set: SetName, is_in_capitals: Bool, is_optional: Bool }
 
@@ -31,6 +32,18 @@ fn Variety.accepts(self, owned: Variety) -> Bool {
     and (@watermark == :blank or @watermark == owned.watermark)
 }
 
+fn Owned.stamp(self) -> Text {
+  letter = if @variety.is_other_stamp { "A" } else { "a" }
+  match @naming {
+    :right => "12{letter}"
+    :spaced => "12 {letter}"
+    :dotted => "1.2-{letter}."
+    :slashed => "12/{letter}"
+  }
+}
+
+fn Owned.fits(self, wanted: Variety) -> Bool { @naming == :right and wanted.accepts(@variety) }
+
 // What she might find if she examined a copy.
 fn Trait.outcomes(self) -> List<Trait> {
   if self == :blank { [:first, :second] } else { [self] }
@@ -52,7 +65,7 @@ fn every_way(edit owned: List<Owned>, listed: [Listed], at: Int) -> Set<List<Int
   if at == listed.size { return Set.of([List<Int>()]) }
   var ways = every_way(edit owned, listed, at + 1)
   for lot in 0..owned.size {
-    if owned[lot].quantity == 0 or not listed[at].variety.accepts(owned[lot].variety) { continue }
+    if owned[lot].quantity == 0 or not owned[lot].fits(listed[at].variety) { continue }
     owned[lot].quantity -= 1
     for rest in every_way(edit owned, listed, at + 1) { ways.add([at] + rest) }
     owned[lot].quantity += 1
@@ -83,7 +96,7 @@ fn sources(edit owned: List<Owned>, listed: [Listed], filled: [Int]) -> List<Lis
   at = filled.first() else return [[]]
   var ways = List<List<Int>>()
   for lot in 0..owned.size {
-    if owned[lot].quantity == 0 or not listed[at].variety.accepts(owned[lot].variety) { continue }
+    if owned[lot].quantity == 0 or not owned[lot].fits(listed[at].variety) { continue }
     owned[lot].quantity -= 1
     for rest in sources(edit owned, listed, filled[1..]) { ways.push([lot] + rest) }
     owned[lot].quantity += 1
@@ -121,18 +134,32 @@ fn Model.entry(self, at: Int) -> List<Text> {
   mark = if @listed[at].is_optional { " (optional)" } else { "" }
   var lines: List<Text> = ["{cells[0]} #{at} {cells[1]} {cells[2]}{mark}"], rivals = Set<Text>()
   for n, lot in @source {
-    if wanted.accepts(@owned[lot].variety) { rivals.add(@set_name(@filled[n])) }
+    if @owned[lot].fits(wanted) { rivals.add(@set_name(@filled[n])) }
   }
 
   if not rivals.is_empty() {
     lines.push("{counted_in}{rivals.keys().sorted().join("; ")}")
   }
 
-  if @owned.any(lot => lot.quantity > 0 and wanted.could_turn_out_to_accept(lot.variety)) {
+  named_right = @owned.filter(lot => lot.quantity > 0 and lot.naming == :right)
+  if named_right.any(lot => wanted.could_turn_out_to_accept(lot.variety)) {
     lines.push(check_first)
   }
 
+  if @name_hint() is some(hint) { lines.push(hint) }
   lines
+}
+
+// The two stamps differ only in case, so a name that's nearly one's is nearly the other's too.
+fn Model.name_hint(self) -> Text? {
+  for at, lot in @owned {
+    is_listed = @listed.any(slot => slot.variety.cells("")[0] == lot.stamp())
+    if lot.quantity > 0 and not is_listed and lot.naming != :slashed {
+      return "Check the name: line {at + 2} of your inventory has \"{lot.stamp()}\"."
+    }
+  }
+
+  none
 }
 
 fn Model.lines(self) -> List<Text> {
@@ -160,7 +187,7 @@ fn plain(line: Str) -> Text {
 fn expect_model(take owned: List<Owned>, listed: List<Listed>) {
   var inventory = "stamp,perforation,watermark,quantity\n"
   for lot in owned {
-    inventory.add("{lot.variety.cells("").join(",")},{lot.quantity}\n")
+    inventory.add("{lot.stamp()},{lot.variety.cells("")[1..].join(",")},{lot.quantity}\n")
   }
 
   var catalog = "set,stamp,perforation,watermark,optional,description\n"
@@ -183,7 +210,7 @@ test "the list, with its totals and hints, is that of a best placement" (
   owned: [Owned; 4],
   listed: [Listed; 7],
 ) {
-  expect_model(owned.map(lot => lot), listed.map(slot => slot))
+  expect_model(owned.map(lot => Owned { ..lot, naming: :right }), listed.map(slot => slot))
 }
 
 test "and so it is when every slot competes for the same stamp" (
@@ -191,12 +218,23 @@ test "and so it is when every slot competes for the same stamp" (
   listed: [Listed; 6],
 ) {
   expect_model(
-    owned.map(lot => Owned { ..lot, variety: Variety { ..lot.variety, is_other_stamp: false } }),
+    owned.map(lot => Owned {
+      ..lot,
+      variety: Variety { ..lot.variety, is_other_stamp: false },
+      naming: :right,
+    }),
     listed.map(slot => Listed {
       ..slot,
       variety: Variety { ..slot.variety, is_other_stamp: false },
     }),
   )
+}
+
+test "and so it is when she has made slips, which get hints but fill nothing" (
+  owned: [Owned; 5],
+  listed: [Listed; 3],
+) {
+  expect_model(owned.map(lot => lot), listed.map(slot => slot))
 }
 
 test "a long set has each missing stamp once, above its own hint" {
