@@ -6,9 +6,6 @@
 - **Is a half-identified stamp unidentified?** Here perforation and watermark are judged apart. A
   copy with a measured perforation and an unchecked watermark fills a slot that demands only that
   perforation, and never one that demands a watermark.
-- **Should she be told of an inventory stamp that's in no set?** Here she isn't, since most of a
-  collection may be outside her sets. But `gb 1` or `GB1` for `GB 1` then sends her to buy a stamp
-  that she owns. A warning could name just the near misses.
 - **Should a variety that no slot demands get a warning?** Any words are taken for a variety. So
   `rouletted 7½` doesn't match `rouletted 7.5`. She gets no hint about that copy.
 
@@ -22,6 +19,7 @@
 6. A mistake in my files is reported with its line. I never get a list from half-read files.
 7. Only a notes column may hold something that isn't read.
 8. Respelling a variety in any of the ways that README.md lists never changes which slots are filled.
+9. A hint never fills a slot or changes a total.
 
 ## Other rules
 - Spaces at the ends of a cell don't count, and a run of spaces or line breaks inside one is a space.
@@ -44,7 +42,8 @@
   A gauge may have a decimal comma, and `12-½` is `12½`.
 - A side that's a gauge or `imperf` is read as one even if the other side is in words. So
   `P14 x rouletted 7` is `14 x rouletted 7`.
-- An inventory stamp that's in no set is ignored without a message.
+- An inventory stamp that's in no set is ignored without a message, unless "Check the name" quotes it.
+- A hint quotes a cell with its spaces tidied as above, and gives the line where its row begins.
 - A mistake in a row of several lines is reported at the first of them.
 - A missing stamp's hint names at most three of the sets that hold her copies, and counts the rest.
 - Control characters in a file are printed as �.

@@ -61,6 +61,16 @@ These spellings are understood in both files, in any letter case:
 Other words are compared as words, whatever their case, so spell them the same in both files.
 `Lg Crown` isn't `Large Crown`, and `rouletted 7½` isn't `rouletted 7.5`.
 
+## Hints about slips
+A slip never fills a slot, but a missing stamp points to it, after any other hints:
+
+    Check the name: line 2 of your inventory has "gb 1".
+
+- **The name:** the row's stamp is in no catalog row, but is the missing one if letter case, spaces,
+  hyphens and full stops are ignored.
+
+The hint quotes only the earliest such row that has a quantity above 0.
+
 ## When slots compete for a copy
 As many mandatory slots as possible are filled, and then as many optional ones as possible. Where
 that leaves a choice, the slot that demands more wins (both features, then one, then neither), so

@@ -1,6 +1,7 @@
 // Explains why a stamp is on the list although she owns one that is, or may be, just like it.
 import ./album { Album, is_index, positions_by_stamp }
-import ./stamps { Slot }
+import ./slips { Strays }
+import ./stamps { Lot, Slot }
 
 const most_sets_named = 3
 
@@ -8,8 +9,10 @@ pub type Hints {
   album: read Album,
   by_stamp: Map<Text, List<Size>>,
   sets_using: List<Set<Text>>,  // For each lot, the sets that its copies are counted in.
+  strays: Strays,
 }
   claim is_index(@by_stamp, @album.lots), @sets_using.size == @album.lots.size
+  claim @strays.lots == @album.lots, @strays.slots == @album.slots
   claim every lot, sets in @sets_using {
     every set: Text {
       sets.has(set) == is_counted_in(@album, lot, set, @album.slots.size)
@@ -35,7 +38,12 @@ pub fn Hints.new(album: Album) -> Hints {
     if album.lot_of[at] is some(lot) { sets_using[lot].add(slot.listing.set) }
   }
 
-  Hints { album, by_stamp: positions_by_stamp(album.lots), sets_using }
+  Hints {
+    album,
+    by_stamp: positions_by_stamp(album.lots),
+    sets_using,
+    strays: Strays(album.lots, album.slots),
+  }
 }
 
 // Returns the sets that hold a copy which would fit the missing slot.
@@ -79,7 +87,15 @@ pub fn Hints.about(self, missing: Slot) -> List<Text> {
     hints.push("Check before buying: a copy that you haven't fully identified could be this.")
   }
 
+  if @strays.find(missing) is some(at) {
+    hints.push("Check the name: {quotation(@album.lots[at], @album.lots[at].stamp)}")
+  }
+
   hints
+}
+
+fn quotation(lot: Lot, cell: Str) -> Text {
+  "line {lot.entry.line} of your inventory has \"{cell}\"."
 }
 
 fn names(sets: Set<Text>) -> Text {

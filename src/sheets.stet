@@ -2,7 +2,7 @@
 import csv
 import unicode
 import ./notation { Feature, tidy }
-import ./stamps { Demand, Listing, Lot, Slot }
+import ./stamps { Demand, Entry, Listing, Lot, Slot }
 
 pub data Mistake { line: Size, message: Text }
 
@@ -27,6 +27,7 @@ pub fn read_inventory(text: Str) -> List<Lot> {
     perforation: notation.read_finding(:perforation, row.cell("perforation")),
     watermark: notation.read_finding(:watermark, row.cell("watermark")),
     quantity: row.quantity(),
+    entry: Entry { line: row.line },
   })
 }
 

@@ -18,8 +18,15 @@ test "each row of the inventory is a lot" {
       perforation: :identified("14.5"),
       watermark: :identified("star"),
       quantity: 3,
+      entry: Entry { line: 2 },
     },
-    Lot { stamp: "GB 12A", perforation: :unidentified, watermark: :unidentified, quantity: 0 },
+    Lot {
+      stamp: "GB 12A",
+      perforation: :unidentified,
+      watermark: :unidentified,
+      quantity: 0,
+      entry: Entry { line: 3 },
+    },
   ]
 }
 
@@ -39,7 +46,7 @@ test "a spreadsheet's file is read, with its columns in any order" {
   separator = each(",", ";", "\t")
   text = "\u{feff}Quantity|Notes|Watermark|Stamp|Perforation|\r\n|||||\r\n2|torn|Star|GB 8|14|\r\n"
   expect read_inventory(text.replace("|", separator))
-    == read_inventory("{inventory_headings}GB 8,14,Star,2")
+    == read_inventory("{inventory_headings}\nGB 8,14,Star,2")
 }
 
 test "any column that begins with \"note\" is ignored" {
@@ -241,12 +248,13 @@ fn InventoryRow.cells(self) -> List<Text> {
   ]
 }
 
-fn InventoryRow.lot(self) -> Lot {
+fn InventoryRow.lot(self, line: Size) -> Lot {
   Lot {
     stamp: @stamp.tidied,
     perforation: if @has_gauge { :identified("12.5") } else { :unidentified },
     watermark: if @has_star { :identified("star") } else { :unidentified },
     quantity: @quantity,
+    entry: Entry { line },
   }
 }
 
@@ -295,15 +303,15 @@ fn catalog_sheet(layout: Layout, gap: Gap) -> Sheet {
   Sheet(layout, gap, ["Set", "Stamp", "Description", "Perforation", "Watermark", "Optional"])
 }
 
-test "every row of a drawn inventory is exactly one lot" (
+test "every row of a drawn inventory is exactly one lot, which knows its line" (
   layout: Layout,
   gap: Gap,
   rows: List<InventoryRow>,
 ) {
-  var sheet = inventory_sheet(layout, gap)
+  var sheet = inventory_sheet(layout, gap), lots = List<Lot>()
   written = rows + rows  // Identical rows each count.
-  for row in written { _ = sheet.add_row(row.gap, row.cells()) }
-  expect read_inventory(sheet.saved()) == written.map(row => row.lot())
+  for row in written { lots.push(row.lot(sheet.add_row(row.gap, row.cells()))) }
+  expect read_inventory(sheet.saved()) == lots
 }
 
 test "every row of a drawn catalog is exactly one slot, which knows its line" (

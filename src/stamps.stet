@@ -7,7 +7,16 @@ pub type Finding = unidentified | identified(Text)
 pub type Demand = whichever | exactly(Text)
 
 // One line of the inventory: some copies that are all alike.
-pub data Lot { stamp: Text, perforation: Finding, watermark: Finding, quantity: Size }
+pub data Lot {
+  stamp: Text,
+  perforation: Finding,
+  watermark: Finding,
+  quantity: Size,
+  entry: Entry = Entry {},
+}
+
+// Where the inventory has a lot. This is only for hints, and doesn't affect which slots it fits.
+pub data Entry { line: Size = 0 }
 
 // One line of the catalog: a place for a single copy.
 pub data Slot {
