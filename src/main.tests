@@ -218,6 +218,62 @@ test "a missing stamp points to the first row that nearly has its name" with sce
   expect_list(owned, listed, list)
 }
 
+test "a missing stamp points to the first row that may misspell its variety" with scenarios {
+  owned = """
+    GB 17,16,Lg Crown,1
+    GB 17,14,Small Crown,1
+    GB 17,14,Lg Crown,0
+    GB 17,?,L. Crown,1
+    US 9,rouletted 7½,Dbl USPS,1
+    GB 20,15,none,1
+    """
+  listed = """
+    A,GB 17,1d red,14,Large Crown,
+    A,GB 2,2d blue,imperf,Small Crown,
+    A,GB 20,2d blue,14,Large Crown,
+    B,US 9,1c blue,rouletted 7.5,USPS,
+    B,US 9,1c blue,12,,
+    B,US 9,1c blue,any,USPS,yes
+    """
+  list = """
+    A: missing 3 of 3 mandatory
+      Stamp  Description  Perforation  Watermark
+      GB 17  1d red       14           Large Crown
+          Check the spelling: line 5 of your inventory has "L. Crown".
+      GB 2   2d blue      imperf       Small Crown
+      GB 20  2d blue      14           Large Crown
+
+    B: missing 2 of 2 mandatory, 1 of 1 optional
+      Stamp  Description  Perforation    Watermark
+      US 9   1c blue      rouletted 7.5  USPS
+          Check the spelling: line 6 of your inventory has "rouletted 7½".
+      US 9   1c blue      12             any
+          Check the spelling: line 6 of your inventory has "rouletted 7½".
+      US 9   1c blue      any            USPS       (optional)
+          Check the spelling: line 6 of your inventory has "Dbl USPS".
+
+    In all: missing 5 of 5 mandatory, 1 of 1 optional
+    """
+  expect_list(owned, listed, list)
+}
+
+test "a missing stamp may have all four hints, which come in a fixed order" with scenarios {
+  owned = "GB 43,14,Lg Crown,1\ngb43,,,1\nGB 43,14,?,1\nGB 43,14,Large Crown,1"
+  listed = "Reds,GB 43,1d rose-red,14,Large Crown,\nPlates,GB 43,1d rose-red,14,Large Crown,"
+  list = """
+    Plates: missing 1 of 1 mandatory
+      Stamp  Description  Perforation  Watermark
+      GB 43  1d rose-red  14           Large Crown
+          What you own of this is counted in: Reds
+          Check before buying: a copy that you haven't fully identified could be this.
+          Check the name: line 3 of your inventory has "gb43".
+          Check the spelling: line 2 of your inventory has "Lg Crown".
+
+    In all: missing 1 of 2 mandatory
+    """
+  expect_list(owned, listed, list)
+}
+
 test "an empty catalog says so" with scenarios {
   expect_list("GB 1,,,1", "", "The catalog has no slots.")
 }
