@@ -2,7 +2,7 @@
 // written from SPEC.md and README.md, and calls none of the program's code.
 import ./sheets
 
-type Trait = blank | first | second
+type Trait = blank | first | second | third
 type Quantity = Int where 0 <= it <= 2
 data Variety { is_other_stamp: Bool, perforation: Trait, watermark: Trait }
 type Naming = right | spaced | dotted | slashed
@@ -10,19 +10,20 @@ data Owned { variety: Variety, quantity: Quantity, naming: Naming }
 type SetName = reds | blues | greens
 data Listed { variety: Variety, set: SetName, is_in_capitals: Bool, is_optional: Bool }
 
-fn Trait.spelled(self, blank: Str, first: Str, second: Str) -> Text {
+fn Trait.spelled(self, blank: Str, first: Str, second: Str, third: Str) -> Text {
   match self {
     :blank => blank
     :first => first
     :second => second
+    :third => third
   }
 }
 
 fn Variety.cells(self, blank: Str) -> List<Text> {
   [
     if @is_other_stamp { "12A" } else { "12a" },
-    @perforation.spelled(blank, "14", "14x15"),
-    @watermark.spelled(blank, "Star", "none"),
+    @perforation.spelled(blank, "14", "14x15", "wavy"),
+    @watermark.spelled(blank, "Star", "none", "wavy"),
   ]
 }
 
@@ -42,11 +43,18 @@ fn Owned.stamp(self) -> Text {
   }
 }
 
+// The inventory spells each variety in another way than the catalog.
+fn Owned.perforation(self) -> Text {
+  @variety.perforation.spelled("", "Perf. 14", "P14 x p. 15", "Wavy")
+}
+
+fn Owned.watermark(self) -> Text { @variety.watermark.spelled("n/a", "STAR", "Unwmkd.", "WAVY") }
+
 fn Owned.fits(self, wanted: Variety) -> Bool { @naming == :right and wanted.accepts(@variety) }
 
 // What she might find if she examined a copy.
 fn Trait.outcomes(self) -> List<Trait> {
-  if self == :blank { [:first, :second] } else { [self] }
+  if self == :blank { [:first, :second, :third] } else { [self] }
 }
 
 fn Variety.could_turn_out_to_accept(self, owned: Variety) -> Bool {
@@ -147,6 +155,7 @@ fn Model.entry(self, at: Int) -> List<Text> {
   }
 
   if @name_hint() is some(hint) { lines.push(hint) }
+  if @spelling_hint(wanted) is some(hint) { lines.push(hint) }
   lines
 }
 
@@ -161,6 +170,35 @@ fn Model.name_hint(self) -> Text? {
 
   none
 }
+
+fn Model.spelling_hint(self, wanted: Variety) -> Text? {
+  for at, lot in @owned {
+    if lot.quantity == 0 or lot.stamp() != wanted.cells("")[0] { continue }
+    Variety { perforation, watermark, .. } = lot.variety
+    odd_perforation =
+      perforation == :third and @listed.all(slot => slot.variety.perforation != perforation)
+    odd_watermark =
+      watermark is :first | :third and @listed.all(slot => slot.variety.watermark != watermark)
+
+    start = "Check the spelling: line {at + 2} of your inventory has"
+    if odd_perforation
+        and wanted.perforation != :blank
+        and (odd_watermark or wanted.watermark.allows(watermark)) {
+      return "{start} \"{lot.perforation()}\"."
+    }
+
+    if odd_watermark
+        and wanted.watermark != :blank
+        and (odd_perforation or wanted.perforation.allows(perforation)) {
+      return "{start} \"{lot.watermark()}\"."
+    }
+  }
+
+  none
+}
+
+// Whether what she has written meets this demand, or is unidentified.
+fn Trait.allows(self, owned: Trait) -> Bool { self == :blank or owned == :blank or self == owned }
 
 fn Model.lines(self) -> List<Text> {
   var lines = List<Text>()
@@ -187,7 +225,7 @@ fn plain(line: Str) -> Text {
 fn expect_model(take owned: List<Owned>, listed: List<Listed>) {
   var inventory = "stamp,perforation,watermark,quantity\n"
   for lot in owned {
-    inventory.add("{lot.stamp()},{lot.variety.cells("")[1..].join(",")},{lot.quantity}\n")
+    inventory.add("{lot.stamp()},{lot.perforation()},{lot.watermark()},{lot.quantity}\n")
   }
 
   var catalog = "set,stamp,perforation,watermark,optional,description\n"
@@ -213,10 +251,7 @@ test "the list, with its totals and hints, is that of a best placement" (
   expect_model(owned.map(lot => Owned { ..lot, naming: :right }), listed.map(slot => slot))
 }
 
-test "and so it is when every slot competes for the same stamp" (
-  owned: [Owned; 3],
-  listed: [Listed; 6],
-) {
+fn expect_one_stamp(owned: [Owned], listed: [Listed]) {
   expect_model(
     owned.map(lot => Owned {
       ..lot,
@@ -230,11 +265,25 @@ test "and so it is when every slot competes for the same stamp" (
   )
 }
 
+test "and so it is when every slot competes for the same stamp" (
+  owned: [Owned; 3],
+  listed: [Listed; 6],
+) {
+  expect_one_stamp(owned, listed)
+}
+
 test "and so it is when she has made slips, which get hints but fill nothing" (
   owned: [Owned; 5],
   listed: [Listed; 3],
 ) {
   expect_model(owned.map(lot => lot), listed.map(slot => slot))
+}
+
+test "and so it is when every row is for the same stamp, and few varieties are demanded" (
+  owned: [Owned; 4],
+  listed: [Listed; 2],
+) {
+  expect_one_stamp(owned, listed)
 }
 
 test "a long set has each missing stamp once, above its own hint" {
