@@ -1,16 +1,10 @@
 # Notes
 
 ## Open questions about the spec
-- **May an optional slot share a copy with another slot?** The spec forbids only two mandatory
-  slots, but also says that each copy counts once. Here a copy fills one slot of any kind.
-- **Is a half-identified stamp unidentified?** Here perforation and watermark are judged apart. A
-  copy with a measured perforation and an unchecked watermark fills a slot that demands only that
-  perforation, and never one that demands a watermark.
-- **Should a variety that no slot demands get a warning?** Any words are taken for a variety. So
-  `rouletted 7½` doesn't match `rouletted 7.5`. She gets no hint about that copy.
+None.
 
 ## Rules that must always hold
-1. One physical copy never fills two slots.
+1. One physical copy never fills two slots, even if one of them is optional.
 2. A copy only fills a slot for its own stamp and variety, and a stamp whose variety I haven't
    identified never counts as a specific one.
 3. My copies fill as many mandatory slots as they possibly can. An optional slot never costs me one.
@@ -22,6 +16,8 @@
 9. A hint never fills a slot or changes a total.
 
 ## Other rules
+- Perforation and watermark are judged apart, so a half-identified copy counts for the half that's
+  known.
 - Spaces at the ends of a cell don't count, and a run of spaces or line breaks inside one is a space.
 - An accented letter is the same whether it was typed as one character or two.
 - Invisible characters, such as a zero-width space or a direction mark, don't count and aren't printed.
@@ -41,7 +37,7 @@
 - `imperforate` and `none` mean `imperf`, also for one side, and `unwatermarked` means no watermark.
   A gauge may have a decimal comma, and `12-½` is `12½`.
 - A side that's a gauge or `imperf` is read as one even if the other side is in words. So
-  `P14 x rouletted 7` is `14 x rouletted 7`.
+  `P14 x rouletted 7` is `14 x rouletted 7`. It can still be unfamiliar, as words are.
 - An inventory stamp that's in no set is ignored without a message, unless "Check the name" quotes it.
 - A hint quotes a cell with its spaces tidied as above, and gives the line where its row begins.
 - A mistake in a row of several lines is reported at the first of them.

@@ -65,11 +65,16 @@ Other words are compared as words, whatever their case, so spell them the same i
 A slip never fills a slot, but a missing stamp points to it, after any other hints:
 
     Check the name: line 2 of your inventory has "gb 1".
+    Check the spelling: line 5 of your inventory has "Lg Crown".
 
 - **The name:** the row's stamp is in no catalog row, but is the missing one if letter case, spaces,
   hyphens and full stops are ignored.
+- **The spelling:** the row is for this stamp, and has an unfamiliar variety where the slot makes a
+  demand. That's one which is compared as words, and which no catalog row demands in that column.
+  The row's other column has to meet the slot's demand, or be unidentified or unfamiliar too. If
+  both columns qualify, the perforation is quoted.
 
-The hint quotes only the earliest such row that has a quantity above 0.
+Each hint quotes only the earliest such row that has a quantity above 0.
 
 ## When slots compete for a copy
 As many mandatory slots as possible are filled, and then as many optional ones as possible. Where

@@ -1,6 +1,6 @@
 // Explains why a stamp is on the list although she owns one that is, or may be, just like it.
 import ./album { Album, is_index, positions_by_stamp }
-import ./slips { Strays }
+import ./slips { Oddities, Strays }
 import ./stamps { Lot, Slot }
 
 const most_sets_named = 3
@@ -10,9 +10,11 @@ pub type Hints {
   by_stamp: Map<Text, List<Size>>,
   sets_using: List<Set<Text>>,  // For each lot, the sets that its copies are counted in.
   strays: Strays,
+  oddities: Oddities,
 }
   claim is_index(@by_stamp, @album.lots), @sets_using.size == @album.lots.size
   claim @strays.lots == @album.lots, @strays.slots == @album.slots
+  claim @oddities.lots == @album.lots, @oddities.slots == @album.slots
   claim every lot, sets in @sets_using {
     every set: Text {
       sets.has(set) == is_counted_in(@album, lot, set, @album.slots.size)
@@ -43,6 +45,7 @@ pub fn Hints.new(album: Album) -> Hints {
     by_stamp: positions_by_stamp(album.lots),
     sets_using,
     strays: Strays(album.lots, album.slots),
+    oddities: Oddities(album.lots, album.slots),
   }
 }
 
@@ -89,6 +92,10 @@ pub fn Hints.about(self, missing: Slot) -> List<Text> {
 
   if @strays.find(missing) is some(at) {
     hints.push("Check the name: {quotation(@album.lots[at], @album.lots[at].stamp)}")
+  }
+
+  if @oddities.find(missing) is some((at, cell)) {
+    hints.push("Check the spelling: {quotation(@album.lots[at], cell)}")
   }
 
   hints

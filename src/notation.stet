@@ -45,6 +45,15 @@ pub fn read_demand(feature: Feature, cell: Str) -> Demand? {
   if is_open(words) { :whichever } else { :exactly(key(feature, words)) }
 }
 
+// Whether it's a variety that's compared as words, unlike gauges, "imperf" and "none".
+pub fn is_words(feature: Feature, finding: Finding) -> Bool {
+  :identified(key) = finding else return false
+  match feature {
+    :perforation => sides(key).any(side => side_key(side) is none)
+    :watermark => key != "none"
+  }
+}
+
 fn is_open(words: Str) -> Bool { words is "" | "any" }
 
 // A perforation isn't known until every side of it is.

@@ -165,6 +165,20 @@ test "words, numbers and pictures do name a variety" {
   expect is_same(each(Feature.all), cell, cell)
 }
 
+test "gauges, imperf and none aren't compared as words" (sides: [Side; 2]) {
+  cell = each(sides[0].written(), sides.map(side => side.written()).join(" x "))
+  expect not is_words(:perforation, read_finding(:perforation, cell))
+  expect not is_words(:watermark, read_finding(:watermark, each(no_watermark)))
+}
+
+test "any other variety is compared as words" {
+  feature = each(Feature.all)
+  cell = each("Lg Crown", "rouletted 7", "14 x rouletted 7", "14 x", "P-14", "14.001", "complex")
+  expect is_words(feature, read_finding(feature, cell))
+  expect is_words(:watermark, read_finding(:watermark, each("14", "imperf")))
+  expect not is_words(feature, :unidentified)
+}
+
 test "a variety that's written the same way in both files matches" (feature: Feature, cell: Text) {
   if read_demand(feature, cell) is some(:exactly(_)) { expect is_same(feature, cell, cell) }
 }

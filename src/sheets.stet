@@ -2,7 +2,7 @@
 import csv
 import unicode
 import ./notation { Feature, tidy }
-import ./stamps { Demand, Entry, Listing, Lot, Slot }
+import ./stamps { Cells, Demand, Entry, Finding, Listing, Lot, Slot }
 
 pub data Mistake { line: Size, message: Text }
 
@@ -22,12 +22,19 @@ pub fn read_inventory(text: Str) -> List<Lot> {
     any read_rows(_, _) returned rows { result.size == rows.size }
   }
 
-  read_rows(text, inventory_columns).map(row => Lot {
-    stamp: row.required("stamp"),
-    perforation: notation.read_finding(:perforation, row.cell("perforation")),
-    watermark: notation.read_finding(:watermark, row.cell("watermark")),
-    quantity: row.quantity(),
-    entry: Entry { line: row.line },
+  read_rows(text, inventory_columns).map(row => {
+    (perforation, perforation_words) = row.finding(:perforation)
+    (watermark, watermark_words) = row.finding(:watermark)
+    Lot {
+      stamp: row.required("stamp"),
+      perforation,
+      watermark,
+      quantity: row.quantity(),
+      entry: Entry {
+        line: row.line,
+        words: Cells { perforation: perforation_words, watermark: watermark_words },
+      },
+    }
   })
 }
 
@@ -79,6 +86,14 @@ fn Row.quantity(self) -> Size {
 
   if cell.to_int() is some(number) and Size.of(number) is some(quantity) { return quantity }
   fail @mistake("the quantity {cell} is too large")
+}
+
+// Also returns the cell, if it's compared as words.
+fn Row.finding(self, feature: Feature) -> (Finding, Text?) {
+  cell = @cell(feature.name)
+  finding = notation.read_finding(feature, cell)
+  words: Text? = if notation.is_words(feature, finding) { cell } else { none }
+  (finding, words)
 }
 
 fn Row.demand(self, feature: Feature) -> Demand {

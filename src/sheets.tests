@@ -18,7 +18,7 @@ test "each row of the inventory is a lot" {
       perforation: :identified("14.5"),
       watermark: :identified("star"),
       quantity: 3,
-      entry: Entry { line: 2 },
+      entry: Entry { line: 2, words: Cells { watermark: "Star" } },
     },
     Lot {
       stamp: "GB 12A",
@@ -254,7 +254,7 @@ fn InventoryRow.lot(self, line: Size) -> Lot {
     perforation: if @has_gauge { :identified("12.5") } else { :unidentified },
     watermark: if @has_star { :identified("star") } else { :unidentified },
     quantity: @quantity,
-    entry: Entry { line },
+    entry: Entry { line, words: if @has_star { Cells { watermark: "Star" } } else { Cells {} } },
   }
 }
 

@@ -1,6 +1,6 @@
 // Finds the row of the inventory that may be a missing stamp, but for a slip in how it's written.
 import unicode
-import ./stamps { Lot, Slot }
+import ./stamps { Cells, Demand, Finding, Lot, Slot }
 
 // The rows whose stamp is in no catalog row.
 pub type Strays {
@@ -21,7 +21,7 @@ spec fn is_stray(lot: Lot, name: Str, slots: [Slot]) -> Bool {
 pub fn Strays.new(lots: [Lot], slots: [Slot]) -> Strays {
   claim result.lots == lots, result.slots == slots
 
-  listed = Set.of(slots.map(slot => slot.stamp))
+  listed = Set.of(slots.map(slot => slot.stamp[..]))
   var first_by_name = Map<Text, Size>()
   for at, lot in lots {
     invariant every name: Text {
@@ -53,3 +53,124 @@ expect bare_name("G.B.-1 a") == bare_name("gb\u{2011}1A")
 expect bare_name("CÔTE 1") == bare_name("côte1")
 expect bare_name("Cote 1") != bare_name("Côte 1")
 expect bare_name("GB 1/2") != bare_name("GB 12")
+
+// The rows that have an unfamiliar variety.
+pub type Oddities {
+  pub readonly lots: [Lot],
+  pub readonly slots: [Slot],
+  unfamiliar: List<Cells>,          // For each lot.
+  by_stamp: Map<Text, List<Size>>,  // The positions of just the lots that have any.
+}
+  claim @unfamiliar.size == @lots.size, lists_oddities(@by_stamp, @lots, @unfamiliar, @lots.size)
+  claim every at, lot in @lots { are_unfamiliar(@unfamiliar[at], lot, @slots) }
+
+spec fn lists_oddities(
+  by_stamp: Map<Text, List<Size>>,
+  lots: [Lot],
+  unfamiliar: [Cells],
+  count: Int,
+) -> Bool {
+  (every _, positions in by_stamp {
+    positions.is_sorted() and every at in positions { at < count }
+  })
+    and (every at in 0..count {
+      if unfamiliar[at] != Cells {} {
+        by_stamp.get(lots[at].stamp) is some(positions) and positions.has(at)
+      }
+    })
+}
+
+pub fn Oddities.new(lots: [Lot], slots: [Slot]) -> Oddities {
+  claim result.lots == lots, result.slots == slots
+
+  unfamiliar = unfamiliar_cells(lots, slots)
+  var by_stamp = Map<Text, List<Size>>()
+  for at, lot in lots {
+    invariant lists_oddities(by_stamp, lots, unfamiliar, at)
+
+    if unfamiliar[at] != Cells {} { by_stamp.get_or_insert(lot.stamp, []).push(at) }
+  }
+
+  Oddities { lots, slots, unfamiliar, by_stamp }
+}
+
+// Returns the position of the first row that may misspell the missing variety, and that cell.
+pub fn Oddities.find(self, missing: Slot) -> (Size, Text)? {
+  claim if result is some((at, cell)) {
+    at < @lots.size and misspelled_cell(@lots[at], @unfamiliar[at], missing) == cell
+  }
+
+  claim every at, lot in @lots {
+    if misspelled_cell(lot, @unfamiliar[at], missing) is not none {
+      result is some((first, _)) and first <= at
+    }
+  }
+
+  for at in try @by_stamp.get(missing.stamp) {
+    if misspelled_cell(@lots[at], @unfamiliar[at], missing) is some(cell) { return (at, cell) }
+  }
+
+  none
+}
+
+// For each lot, those of its words that no slot, for any stamp, demands in the same column.
+fn unfamiliar_cells(lots: [Lot], slots: [Slot]) -> List<Cells> {
+  claim result.size == lots.size
+  claim every at, lot in lots { are_unfamiliar(result[at], lot, slots) }
+
+  var perforations = Set<Demand>(), watermarks = Set<Demand>()
+  for at, slot in slots {
+    invariant every demand: Demand {
+      perforations.has(demand) == any done in slots[..at] { done.perforation == demand }
+    }
+
+    invariant every demand: Demand {
+      watermarks.has(demand) == any done in slots[..at] { done.watermark == demand }
+    }
+
+    perforations.add(slot.perforation)
+    watermarks.add(slot.watermark)
+  }
+
+  lots.map(lot => Cells {
+    perforation: unless_demanded(lot.entry.words.perforation, lot.perforation, perforations),
+    watermark: unless_demanded(lot.entry.words.watermark, lot.watermark, watermarks),
+  })
+}
+
+fn unless_demanded(cell: Text?, finding: Finding, demands: Set<Demand>) -> Text? {
+  if finding is :identified(key) and demands.has(:exactly(key)) { none } else { cell }
+}
+
+spec fn are_unfamiliar(cells: Cells, lot: Lot, slots: [Slot]) -> Bool {
+  knows_perforation = any slot in slots {
+    slot.perforation is :exactly(key) and lot.perforation == :identified(key)
+  }
+
+  knows_watermark = any slot in slots {
+    slot.watermark is :exactly(key) and lot.watermark == :identified(key)
+  }
+
+  cells.perforation == (if knows_perforation { none } else { lot.entry.words.perforation })
+    and cells.watermark == (if knows_watermark { none } else { lot.entry.words.watermark })
+}
+
+// Returns the unfamiliar cell that may be all that keeps these copies out of the slot.
+fn misspelled_cell(lot: Lot, unfamiliar: Cells, missing: Slot) -> Text? {
+  // She's never pointed to another stamp, or to one that she doesn't have.
+  claim if result is not none { lot.stamp == missing.stamp and lot.quantity > 0 }
+
+  cell = if missing.perforation is :exactly(_) and unfamiliar.perforation is some(words) {
+    words
+  } else if missing.watermark is :exactly(_) and unfamiliar.watermark is some(words) {
+    words
+  } else {
+    return none
+  }
+
+  could_fit = lot.quantity > 0
+    and (unfamiliar.perforation is not none or missing.perforation.could_be_met_by(lot.perforation))
+    and (unfamiliar.watermark is not none or missing.watermark.could_be_met_by(lot.watermark))
+    and lot.stamp == missing.stamp
+  if could_fit { cell } else { none }
+}

@@ -15,8 +15,12 @@ pub data Lot {
   entry: Entry = Entry {},
 }
 
-// Where the inventory has a lot. This is only for hints, and doesn't affect which slots it fits.
-pub data Entry { line: Size = 0 }
+// Where the inventory has a lot, and those of its varieties that are compared as words. This is
+// only for hints, and doesn't affect which slots it fits.
+pub data Entry { line: Size = 0, words: Cells = Cells {} }
+
+// Some of a lot's varieties, as she spelled them.
+pub data Cells { perforation: Text? = none, watermark: Text? = none }
 
 // One line of the catalog: a place for a single copy.
 pub data Slot {
@@ -42,6 +46,10 @@ table Demand.is_met_by(self, finding: Finding) -> Bool {
   :exactly(wanted) | :identified(found) => found == wanted
 }
 
+pub fn Demand.could_be_met_by(self, finding: Finding) -> Bool {
+  finding is :unidentified or @is_met_by(finding)
+}
+
 pub fn Lot.fits(self, slot: Slot) -> Bool {
   // A copy never stands in for another stamp or variety, or for one that it isn't known to be.
   claim if result { @stamp == slot.stamp }
@@ -65,8 +73,8 @@ pub fn Lot.might_fit(self, slot: Slot) -> Bool {
 
   @stamp == slot.stamp
     and not @fits(slot)
-    and (@perforation is :unidentified or slot.perforation.is_met_by(@perforation))
-    and (@watermark is :unidentified or slot.watermark.is_met_by(@watermark))
+    and slot.perforation.could_be_met_by(@perforation)
+    and slot.watermark.could_be_met_by(@watermark)
 }
 
 // These copies, if all that's unidentified about them turned out to be what the slot demands.

@@ -39,6 +39,22 @@ awk 'BEGIN {
 }' > expected
 cmp expected listed
 
+# The same catalog, with a slip in every row of the inventory. Each gets its hints, and the rows with
+# a misspelled watermark still fill the slots that demand only a perforation.
+echo stamp,perforation,watermark,quantity > mine.csv
+awk 'BEGIN { for (n = 0; n < 100000; n++) print "gb" n ",,,1\nGB " n ",P14,Rre " n ",1" }' >> mine.csv
+expect_total '100000 of 200000 mandatory, 100000 of 100000 optional' 200000
+grep '^      Check' out > listed
+awk 'BEGIN {
+  for (n = 0; n < 100000; n++) {
+    name = "      Check the name: line " 2 * n + 2 " of your inventory has \"gb" n "\"."
+    print name
+    print "      Check the spelling: line " 2 * n + 3 " of your inventory has \"Rre " n "\"."
+    print name
+  }
+}' > expected
+cmp expected listed
+
 # One design in 2,500 varieties, and 5,000 slots that compete for them.
 start_files
 awk 'BEGIN {
