@@ -114,6 +114,14 @@ test "ditto marks that would make one cell of several rows are refused" {
     == "1: {message}"
 }
 
+test "ditto marks are refused with either line end, also if the second row lacks a cell" {
+  lines: List<Text> = [
+    "stamp,perforation,watermark,quantity,notes", "US 3,,,1,\"", "US 4,,1,\"", "",
+  ]
+  expect inventory_mistake(lines.join(each("\n", "\r\n")))
+    == "2: a quote joins this row to the ones below; remove it, or put its cell on one line"
+}
+
 test "a stray quote is blamed on its own row, and not on the next one that has a quote" {
   rows = "A,GB 1,\",,,\nA,GB 2,,,,\nA,GB 3,\"1d, red\",,,\n"
   expect catalog_mistake("{catalog_headings}{rows}")
@@ -483,6 +491,50 @@ test "stray quotes in two rows of a drawn catalog never hide a row" (
 ) {
   sheet = catalog_sheet(layout, first.gap)
   for file in sheet.with_strays(first.cells(), between?.cells(), last.cells()) {
+    expect catalog_mistake(file) != "accepted"
+  }
+}
+
+// Returns the files of two rows that each have one ditto mark, at any place, and otherwise just
+// ones. Either row may have a cell too few or too many.
+fn Sheet.with_dittos(self, ditto: Str) -> List<Text> {
+  var files = List<Text>()
+  for first in @ditto_rows(ditto) {
+    for last in @ditto_rows(ditto) {
+      files.push(Sheet { ..self, text: "{@text}{first}{last}" }.saved())
+    }
+  }
+
+  files
+}
+
+fn Sheet.ditto_rows(self, ditto: Str) -> List<Text> {
+  var rows = List<Text>()
+  for width in @width - 1..=@width + 1 {
+    for column in 0..width {
+      cells = List.filled_by(width, at => if at == column { ditto } else { "1" })
+      rows.push("{cells.join(@layout.separator.text)}\n")
+    }
+  }
+
+  rows
+}
+
+test "ditto marks in two rows never hide a row, even if the rows have the wrong number of cells" {
+  layout = Layout {
+    separator: each(Separator.all),
+    first_column: each(0, 4),
+    has_crlf: each(false, true),
+    has_byte_order_mark: false,
+    quotes_every_cell: false,
+    ends_last_line: each(false, true),
+  }
+
+  for file in inventory_sheet(layout, :no_gap).with_dittos("\"") {
+    expect inventory_mistake(file) != "accepted"
+  }
+
+  for file in catalog_sheet(layout, :no_gap).with_dittos("\"") {
     expect catalog_mistake(file) != "accepted"
   }
 }
