@@ -122,6 +122,13 @@ test "ditto marks are refused with either line end, also if the second row lacks
     == "2: a quote joins this row to the ones below; remove it, or put its cell on one line"
 }
 
+test "a space beside a ditto mark doesn't get it past" {
+  noted = "stamp,perforation,watermark,quantity,notes\n"
+  rows = each("US 3,,,1,\" \nUS 4,,1,\"\n", "US 3,,,1,\"\nUS 4,,1, \"\n")
+  expect inventory_mistake("{noted}{rows}")
+    == "2: a quote joins this row to the ones below; remove it, or put its cell on one line"
+}
+
 test "a stray quote is blamed on its own row, and not on the next one that has a quote" {
   rows = "A,GB 1,\",,,\nA,GB 2,,,,\nA,GB 3,\"1d, red\",,,\n"
   expect catalog_mistake("{catalog_headings}{rows}")
