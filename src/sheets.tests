@@ -504,10 +504,10 @@ test "stray quotes in two rows of a drawn catalog never hide a row" (
 
 // Returns the files of two rows that each have one ditto mark, at any place, and otherwise just
 // ones. Either row may have a cell too few or too many.
-fn Sheet.with_dittos(self, ditto: Str) -> List<Text> {
+fn Sheet.with_dittos(self, first_ditto: Str, last_ditto: Str) -> List<Text> {
   var files = List<Text>()
-  for first in @ditto_rows(ditto) {
-    for last in @ditto_rows(ditto) {
+  for first in @ditto_rows(first_ditto) {
+    for last in @ditto_rows(last_ditto) {
       files.push(Sheet { ..self, text: "{@text}{first}{last}" }.saved())
     }
   }
@@ -537,11 +537,13 @@ test "ditto marks in two rows never hide a row, even if the rows have the wrong 
     ends_last_line: each(false, true),
   }
 
-  for file in inventory_sheet(layout, :no_gap).with_dittos("\"") {
+  dittos: List<Text> = ["\"", "\"  ", " \""]
+  (first, last) = (each(dittos), each(dittos))
+  for file in inventory_sheet(layout, :no_gap).with_dittos(first, last) {
     expect inventory_mistake(file) != "accepted"
   }
 
-  for file in catalog_sheet(layout, :no_gap).with_dittos("\"") {
+  for file in catalog_sheet(layout, :no_gap).with_dittos(first, last) {
     expect catalog_mistake(file) != "accepted"
   }
 }
