@@ -24,7 +24,7 @@ None.
 - Rows of blank cells are skipped. Any other row needs as many cells as there are headings.
 - A cell may have several lines. It's refused if it looks like rows that two stray quotes, such as
   ditto marks, have joined: its first line has the separators to end a row and its last line those
-  to begin one, or it both begins and ends with a separator or a line break.
+  to begin one, or, spaces aside, it both begins and ends with a separator or a line break.
 - Only the first mistake that's found is reported, and the inventory is read first.
 - A file that isn't UTF-8 counts as one that can't be read, and the message gives its first such line.
 - Set names that differ only in case are one set, whose rows needn't be together. Sets are printed

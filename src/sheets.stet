@@ -223,8 +223,9 @@ fn is_several_rows(cells: [Text], separator: csv.Separator) -> Bool {
       return true
     }
 
-    // Each of its quotes would be a cell by itself.
-    ends = [cell[0], cell[cell.size - 1]]
+    // Each of its quotes would be a cell by itself, but for spaces.
+    inside = cell.trim_chars(" ")
+    ends = [inside[0], inside[inside.size - 1]]
     if ends.all(byte => byte == separator or byte is '\r' | '\n') { return true }
   }
 
