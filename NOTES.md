@@ -39,6 +39,7 @@ None.
 - A side that's a gauge or `imperf` is read as one even if the other side is in words. So
   `P14 x rouletted 7` is `14 x rouletted 7`. It can still be unfamiliar, as words are.
 - An inventory stamp that's in no set is ignored without a message, unless "Check the name" quotes it.
+- "Check the name" ignores Unicode's two other hyphens too, but not a dash.
 - A hint quotes a cell with its spaces tidied as above, and gives the line where its row begins.
 - A mistake in a row of several lines is reported at the first of them.
 - A missing stamp's hint names at most three of the sets that hold her copies, and counts the rest.

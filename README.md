@@ -62,7 +62,8 @@ Other words are compared as words, whatever their case, so spell them the same i
 `Lg Crown` isn't `Large Crown`, and `rouletted 7½` isn't `rouletted 7.5`.
 
 ## Hints about slips
-A slip never fills a slot, but a missing stamp points to it, after any other hints:
+A misspelled name or variety doesn't match, but the missing stamp points to it, after any other
+hints:
 
     Check the name: line 2 of your inventory has "gb 1".
     Check the spelling: line 5 of your inventory has "Lg Crown".
@@ -105,10 +106,17 @@ rests on a check at run time.
   which fits the missing slot.
 - A copy is found for "Check before buying" just when you own one that doesn't fit, and could once
   it's identified.
+- The row that's found for "Check the name" is the earliest that has copies, is in no catalog row
+  and nearly has the missing stamp's name. If there is such a row, it's found.
+- The row that's found for "Check the spelling" is for this stamp, has copies, and is the earliest
+  that qualifies. If a row qualifies, one is found.
+- Those two hints are looked for in the finished placement, so all of the above holds whatever they
+  find.
 
-Putting all that into lines of text is only tested, and so are the order of the sets and cutting a
-hint down to three of them. On generated files, every line is compared with that of a model that
-tries every placement, apart from spacing and the order of the names in a hint.
+Which names are nearly the same, and which rows qualify for "Check the spelling", are only tested.
+So are putting the list into lines of text, the order of the sets and cutting a hint down to three
+of them. On generated files, every line is compared with that of a model that tries every placement,
+apart from spacing and the order of the names in a hint.
 
 **Reading and writing.** Proved:
 - The list isn't printed until each of the two files has been handed whole to its reader, and
@@ -122,7 +130,8 @@ Only tested: finding the separator and the rows, skipping blank ones, what each 
 spellings are the same, which mistakes are refused, line numbers, and which exit code is which.
 Generated files, in many layouts, have to give exactly one right lot or slot for each row. With a
 wrong row put in anywhere, they have to be refused with its line. With stray quotes in two rows,
-which CSV would read as one, they have to be refused too.
+which CSV would read as one, they have to be refused too, and for ditto marks even if the rows have
+the wrong number of cells. Anything in a column with no heading has to be refused with its line.
 
 That a run finishes without crashing is only tested too, on damaged files and on very large ones.
 
