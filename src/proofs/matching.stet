@@ -147,7 +147,7 @@ proof fn lot_by_lot(theirs: [Size?], ours: [Size?], is_closed: [Bool], end: Int)
 
     // Both sides grow by the last lot's copies.
     one_more_lot(ours, is_closed, end - 1)
-    one_more_lot(theirs, is_closed, end - 1)
+    one_more_lot(theirs, is_closed, end - 1)  // The prover can do without this side.
   }
 }
 
