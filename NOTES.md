@@ -9,11 +9,15 @@ None.
    identified never counts as a specific one.
 3. My copies fill as many mandatory slots as they possibly can. An optional slot never costs me one.
 4. I'm never sent to buy my rare variety because it was spent on a slot that a spare copy would fill.
-5. Every slot that's left empty is on the list, once, under its set, and nothing else is.
+5. Every slot that's left empty is on the want list, once, under its set, and nothing else is.
 6. A mistake in my files is reported with its line. I never get a list from half-read files.
 7. Only a notes column may hold something that isn't read.
 8. Respelling a variety in any of the ways that README.md lists never changes which slots are filled.
 9. A hint never fills a slot or changes a total.
+10. What I'm told to buy never exceeds my budget or a dealer's stock, and no other purchase within
+    them fills more mandatory slots.
+11. Every copy that I'm told to buy fills one more slot.
+12. If I add those copies to my inventory, my want list loses exactly the slots shown, and gains none.
 
 ## Other rules
 - Perforation and watermark are judged apart, so a half-identified copy counts for the half that's
@@ -25,7 +29,8 @@ None.
 - A cell may have several lines. It's refused if it looks like rows that two stray quotes, such as
   ditto marks, have joined: its first line has the separators to end a row and its last line those
   to begin one, or, spaces aside, it both begins and ends with a separator or a line break.
-- Only the first mistake that's found is reported, and the inventory is read first.
+- Only the first mistake that's found is reported. The command line is checked first, and then the
+  inventory, the catalog and the offers are read, in that order.
 - A file that isn't UTF-8 counts as one that can't be read, and the message gives its first such line.
 - Set names that differ only in case are one set, whose rows needn't be together. Sets are printed
   in the order that they first appear, and spelled as they first appear, in hints too.
@@ -44,3 +49,9 @@ None.
 - A mistake in a row of several lines is reported at the first of them.
 - A missing stamp's hint names at most three of the sets that hold her copies, and counts the rest.
 - Control characters in a file are printed as �.
+- Every rule for the inventory's rows and cells holds for the offers too. So spaces around a price
+  don't count, but a budget can't have any.
+- A row of the offers that I buy nothing from still settles its dealer's spelling and place.
+- A copy that costs nothing is only bought if it fills a slot. If all that I buy is free, the list
+  says `Spend 0.00`.
+- An offer with a quantity of 0 is never "Worth a look". One that I'm told to buy can be.
