@@ -1,8 +1,9 @@
-// Reads the inventory and the catalog, which are CSV files with a row of headings.
+// Reads the inventory, the catalog and the offers, which are CSV files with a row of headings.
 import csv
 import unicode
+import ./money { Amount, amount_form }
 import ./notation { Feature, tidy }
-import ./stamps { Cells, Demand, Entry, Finding, Listing, Lot, Slot }
+import ./stamps { Cells, Demand, Entry, Finding, Listing, Lot, Offer, Slot }
 
 pub data Mistake { line: Size, message: Text }
 
@@ -17,25 +18,14 @@ const catalog_columns: List<Text> = [
   "optional",
 ]
 
+const offer_columns: List<Text> = ["dealer"] + inventory_columns + ["price"]
+
 pub fn read_inventory(text: Str) -> List<Lot> {
   claim if succeeds {
     any read_rows(_, _) returned rows { result.size == rows.size }
   }
 
-  read_rows(text, inventory_columns).map(row => {
-    (perforation, perforation_words) = row.finding(:perforation)
-    (watermark, watermark_words) = row.finding(:watermark)
-    Lot {
-      stamp: row.required("stamp"),
-      perforation,
-      watermark,
-      quantity: row.quantity(),
-      entry: Entry {
-        line: row.line,
-        words: Cells { perforation: perforation_words, watermark: watermark_words },
-      },
-    }
-  })
+  read_rows(text, inventory_columns).map(row => row.lot())
 }
 
 pub fn read_catalog(text: Str) -> List<Slot> {
@@ -59,7 +49,23 @@ pub fn read_catalog(text: Str) -> List<Slot> {
   })
 }
 
-// Names that differ only in case are one set, so all of its slots get the name of its first row.
+pub fn read_offers(text: Str) -> List<Offer> {
+  claim if succeeds {
+    any read_rows(_, _) returned rows { result.size == rows.size }
+  }
+
+  var dealers = Map<Text, Text>()
+  read_rows(text, offer_columns).map(row => Offer {
+    dealer: first_spelling(edit dealers, row.required("dealer")),
+    lot: row.lot(),
+    price: row.price(),
+    perforation: row.cell("perforation"),
+    watermark: row.cell("watermark"),
+  })
+}
+
+// Names that differ only in case are one set or dealer, so all of its rows get the first one's
+// name.
 fn first_spelling(edit names: Map<Text, Text>, name: Str) -> Text {
   names.get_or_insert(unicode.name_key(name), name)
 }
@@ -78,6 +84,21 @@ fn Row.required(self, column: Str) -> Str {
   cell
 }
 
+fn Row.lot(self) -> Lot {
+  (perforation, perforation_words) = @finding(:perforation)
+  (watermark, watermark_words) = @finding(:watermark)
+  Lot {
+    stamp: @required("stamp"),
+    perforation,
+    watermark,
+    quantity: @quantity(),
+    entry: Entry {
+      line: @line,
+      words: Cells { perforation: perforation_words, watermark: watermark_words },
+    },
+  }
+}
+
 fn Row.quantity(self) -> Size {
   cell = @required("quantity")
   if not cell.bytes.all(byte => byte.is_digit()) {
@@ -86,6 +107,11 @@ fn Row.quantity(self) -> Size {
 
   if cell.to_int() is some(number) and Size.of(number) is some(quantity) { return quantity }
   fail @mistake("the quantity {cell} is too large")
+}
+
+fn Row.price(self) -> Amount {
+  cell = @required("price")
+  money.read_amount(cell) else fail @mistake("the price \"{cell}\" should be {amount_form}")
 }
 
 // Also returns the cell, if it's compared as words.

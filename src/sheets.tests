@@ -1,5 +1,6 @@
 const inventory_headings = "stamp,perforation,watermark,quantity\n"
 const catalog_headings = "set,stamp,description,perforation,watermark,optional\n"
+const offer_headings = "dealer,stamp,perforation,watermark,quantity,price\n"
 
 fn inventory_mistake(text: Str) -> Text {
   _ = read_inventory(text) catch e { return "{e.line}: {e.message}" }
@@ -8,6 +9,11 @@ fn inventory_mistake(text: Str) -> Text {
 
 fn catalog_mistake(text: Str) -> Text {
   _ = read_catalog(text) catch e { return "{e.line}: {e.message}" }
+  "accepted"
+}
+
+fn offers_mistake(text: Str) -> Text {
+  _ = read_offers(text) catch e { return "{e.line}: {e.message}" }
   "accepted"
 }
 
@@ -101,6 +107,26 @@ test "a mistake in the catalog is reported with its line" {
     == "2: the watermark \"?\" should be a variety, \"none\" or \"any\""
   expect catalog_mistake("{catalog_headings}A,GB 1,,,,maybe")
     == "2: optional should be \"yes\", \"no\" or blank, and not \"maybe\""
+}
+
+test "a mistake in the offers is reported with its line" {
+  start = "{offer_headings}Adams,GB 1,,,1,5\n"
+  expect offers_mistake("{start} ,GB 2,,,1,5") == "3: the dealer is blank"
+  expect offers_mistake("{start}Adams,,,,1,5") == "3: the stamp is blank"
+  expect offers_mistake("{start}Adams,GB 2,,,,5") == "3: the quantity is blank"
+  expect offers_mistake("{start}Adams,GB 2,,,0,") == "3: the price is blank"
+  expect offers_mistake("{start}Adams,GB 2,,,1,12,50")
+    == "3: this row has 7 cells, but there are 6 headings"
+  expect offers_mistake("dealer,{inventory_headings}").starts_with("1: no \"price\" column")
+
+  price = each("£5", "1,250", "-1")
+  expect offers_mistake("{start}Adams,GB 2,,,1,\"{price}\"")
+    == "3: the price \"{price}\" should be 1 to 9 digits and at most 2 decimals, such as 12 or 12.50"
+}
+
+test "dealers that differ only in case are one, spelled as they first appear" {
+  offers = read_offers("{offer_headings}Émile,1,,,0,1\nEmile,2,,,1,1\néMILE,3,,,1,1")
+  expect offers.map(offer => offer.dealer) == ["Émile", "Emile", "Émile"]
 }
 
 test "ditto marks that would make one cell of several rows are refused" {
@@ -339,6 +365,39 @@ test "every row of a drawn catalog is exactly one slot, which knows its line" (
   expect read_catalog(sheet.saved()) == slots
 }
 
+data OfferRow { dealer: Words, copies: InventoryRow, whole_price: u16 }
+
+fn OfferRow.cells(self) -> List<Text> {
+  [copy @dealer.typed] + @copies.cells() + [" {@whole_price},5"]
+}
+
+fn OfferRow.offer(self, line: Size) -> Offer {
+  Offer {
+    dealer: @dealer.tidied,
+    lot: @copies.lot(line),
+    price: money.Money(@whole_price) + 0.5,
+    perforation: @copies.cells()[1],
+    watermark: @copies.cells()[2],
+  }
+}
+
+fn offers_sheet(layout: Layout, gap: Gap) -> Sheet {
+  Sheet(layout, gap, ["Dealer", "Stamp", "Perforation", "Watermark", "Quantity", "Notes", "Price"])
+}
+
+test "every row of drawn offers is exactly one offer, with the lot that the inventory would have" (
+  layout: Layout,
+  gap: Gap,
+  rows: List<OfferRow>,
+) {
+  var sheet = offers_sheet(layout, gap), offers = List<Offer>()
+  for row in rows + rows {
+    offers.push(row.offer(sheet.add_row(row.copies.gap, row.cells())))
+  }
+
+  expect read_offers(sheet.saved()) == offers
+}
+
 type Slip = lost_cell | extra_cell | blank_first_cell | bad_value | stray_quote | stray_cell
 
 // Adds a row that has a slip in it, and returns its line. The cell at `strict` can't be "maybe".
@@ -388,6 +447,19 @@ test "a wrong row anywhere in a drawn catalog is refused, with its line" (
   line = sheet.add_wrong_row(wrong.gap, wrong.cells(), each(Slip.all), 5)
   for row in below { _ = sheet.add_row(row.gap, row.cells()) }
   expect catalog_mistake(sheet.saved()).cut(':').0 == "{line}"
+}
+
+test "a wrong row anywhere in drawn offers is refused, with its line" (
+  layout: Layout,
+  above: List<OfferRow>,
+  wrong: OfferRow,
+  below: List<OfferRow>,
+) {
+  var sheet = offers_sheet(layout, wrong.copies.gap)
+  for row in above { _ = sheet.add_row(row.copies.gap, row.cells()) }
+  line = sheet.add_wrong_row(wrong.copies.gap, wrong.cells(), each(Slip.all), 6)
+  for row in below { _ = sheet.add_row(row.copies.gap, row.cells()) }
+  expect offers_mistake(sheet.saved()).cut(':').0 == "{line}"
 }
 
 // The heading of a column that's none of the file's own.
@@ -499,6 +571,18 @@ test "stray quotes in two rows of a drawn catalog never hide a row" (
   sheet = catalog_sheet(layout, first.gap)
   for file in sheet.with_strays(first.cells(), between?.cells(), last.cells()) {
     expect catalog_mistake(file) != "accepted"
+  }
+}
+
+test "stray quotes in two rows of drawn offers never hide a row" (
+  layout: Layout,
+  first: OfferRow,
+  between: OfferRow?,
+  last: OfferRow,
+) {
+  sheet = offers_sheet(layout, first.copies.gap)
+  for file in sheet.with_strays(first.cells(), between?.cells(), last.cells()) {
+    expect offers_mistake(file) != "accepted"
   }
 }
 

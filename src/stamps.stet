@@ -1,4 +1,5 @@
-// What a collector owns, what a catalog asks for, and when the one fits the other.
+// What a collector owns or is offered, what a catalog asks for, and when the one fits the other.
+import ./money { Amount }
 
 // What she knows about a copy's perforation or watermark.
 pub type Finding = unidentified | identified(Text)
@@ -21,6 +22,15 @@ pub data Entry { line: Size = 0, words: Cells = Cells {} }
 
 // Some of a lot's varieties, as she spelled them.
 pub data Cells { perforation: Text? = none, watermark: Text? = none }
+
+// One line of the dealers' offers: a lot, of which she may buy any number of copies.
+pub data Offer {
+  dealer: Text,
+  lot: Lot,
+  price: Amount,           // For each copy.
+  perforation: Text = "",  // As the offer spells them.
+  watermark: Text = "",
+}
 
 // One line of the catalog: a place for a single copy.
 pub data Slot {
