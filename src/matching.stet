@@ -78,12 +78,7 @@ pub fn assign(problem: Problem) -> List<Size?> {
     }
   }
 
-  var matching = Matching {
-    lot_of: [],
-    holders: List.filled(problem.quantities.size, Set<Size>()),
-    closed_by: List.filled(problem.quantities.size, none),
-  }
-
+  var matching = Matching(problem)
   for slot in 0..problem.kind_of.size {
     invariant matching.lot_of.size == slot and matching.is_consistent(problem)
 
@@ -108,6 +103,50 @@ pub fn assign(problem: Problem) -> List<Size?> {
   }
 
   matching.lot_of
+}
+
+// Brings in the lots one after another, and returns how many more slots can be filled with each.
+pub fn useful_copies(problem: Problem) -> List<Size> {
+  var mirror = problem.mirrored()
+  var matching = Matching(mirror), useful = List<Size>()
+  for lot, quantity in problem.quantities {
+    useful.push(matching.add_while_filled(edit mirror, lot, quantity))
+  }
+
+  useful
+}
+
+// The problem with its roles exchanged, so that copies look for slots. Each kind of slot becomes a
+// lot, and each lot a kind. Its slots, which stand for copies, are left for the caller to add.
+fn Problem.mirrored(self) -> Problem {
+  var fitting = List.filled(@quantities.size, List<Size>())
+  for kind, lots in @fitting {
+    for lot in lots { fitting[lot].push(kind) }
+  }
+
+  var quantities = List.filled(@fitting.size, Size(0))
+  for kind in @kind_of { quantities[kind] += 1 }
+  Problem { kind_of: [], fitting, quantities }
+}
+
+fn Matching.new(problem: Problem) -> Matching {
+  Matching {
+    lot_of: [],
+    holders: List.filled(problem.quantities.size, Set<Size>()),
+    closed_by: List.filled(problem.quantities.size, none),
+  }
+}
+
+// Adds slots of one kind, and returns how many were filled. Once one stays empty, so would the
+// rest, and so a huge `most` costs nothing.
+fn Matching.add_while_filled(edit self, edit problem: Problem, kind: Size, most: Size) -> Size {
+  for filled in 0..most {
+    problem.kind_of.push(kind)
+    @add_slot(problem)
+    if @lot_of[@lot_of.size - 1] is none { return filled }
+  }
+
+  most
 }
 
 // Adds the problem's next slot, and fills it if that can be done without emptying another.

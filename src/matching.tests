@@ -42,7 +42,7 @@ fn best_by_trial(candidates: [List<Size>], edit left: List<Size>, slot: Int) -> 
 
 type Quantity = Int where 0 <= it <= 2
 
-test "it fills the same slots as trying every way" (fits: [[Bool; 4]; 7], stock: [Quantity; 4]) {
+fn candidates_of(fits: [[Bool; 4]]) -> List<List<Size>> {
   var candidates = List<List<Size>>()
   for row in fits {
     var lots = List<Size>()
@@ -53,6 +53,11 @@ test "it fills the same slots as trying every way" (fits: [[Bool; 4]; 7], stock:
     candidates.push(lots)
   }
 
+  candidates
+}
+
+test "it fills the same slots as trying every way" (fits: [[Bool; 4]; 7], stock: [Quantity; 4]) {
+  candidates = candidates_of(fits)
   var quantities: List<Size> = stock.map(n => Size(n))
   lot_of = assign(problem_of(candidates, quantities))
   expect lot_of.map(lot => lot is not none) == best_by_trial(candidates, edit quantities, 0)
@@ -61,4 +66,25 @@ test "it fills the same slots as trying every way" (fits: [[Bool; 4]; 7], stock:
   }
 
   for lot, quantity in stock { expect lot_of.count(filler => filler == lot) <= quantity }
+}
+
+test "a copy is useful if it frees an earlier one for an empty slot, and only then" {
+  expect useful_copies(problem_of([[0, 1, 2], [0]], [1, 1, 1])) == [1, 1, 0]
+}
+
+test "a huge lot has only as many useful copies as there are slots for it" {
+  expect useful_copies(problem_of([[0, 1], [0, 1], [1]], [1 << 56, 1 << 56])) == [2, 1]
+}
+
+test "each lot's useful copies are what it adds to the best placement of the earlier lots" (
+  fits: [[Bool; 4]; 7],
+  stock: [Quantity; 4],
+) {
+  candidates = candidates_of(fits)
+  useful = useful_copies(problem_of(candidates, stock.map(n => Size(n))))
+  var so_far = List.filled(4, Size(0))
+  for lot, quantity in stock {
+    so_far[lot] = quantity
+    expect useful[..lot + 1].sum() == best_by_trial(candidates, edit so_far, 0).count(it => it)
+  }
 }
