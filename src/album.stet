@@ -235,6 +235,11 @@ pub fn positions_by_stamp(lots: [Lot]) -> Map<Text, List<Size>> {
   by_stamp
 }
 
+// Brings in the lots one after another, and returns how many more slots can be filled with each.
+pub fn useful_copies(lots: [Lot], slots: [Slot]) -> List<Size> {
+  matching.useful_copies(matching_problem(lots, slots))
+}
+
 // Returns the slots that no copy fills, in order of rank.
 pub fn Album.missing(self) -> List<Slot> {
   claim result == range_list(0, @slots.size).filter(at => @lot_of[at] is none).map(at => @slots[at])
