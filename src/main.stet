@@ -1,18 +1,39 @@
-// wantlist INVENTORY CATALOG
+// wantlist INVENTORY CATALOG [--offers OFFERS [--budget AMOUNT]]
 import cli
 import io
 import system
 import ./album { Album }
+import ./money { Amount }
+import ./purchase { Purchase }
 import ./report
 import ./sheets
 
-// Prints the stamps that a collection lacks, set by set. Both files are CSV, with these headings.
+// Prints the stamps that a collection lacks, set by set, or what to buy from dealers' offers. The
+// files are CSV, with these headings.
 data Options {
   inventory: cli.File,  // stamp, perforation, watermark, quantity
   catalog: cli.File,    // set, stamp, description, perforation, watermark, optional
+  offers: cli.File?,    // dealer, stamp, perforation, watermark, quantity, price
+  budget: Budget?,      // the most to spend on the offers
+} where budget is none or offers is not none, "--budget needs --offers"
+
+Options is cli.Cli {
+  inventory as "INVENTORY",
+  catalog as "CATALOG",
+  offers as "--offers OFFERS",
+  budget as "--budget AMOUNT"
 }
 
-Options is cli.Cli { inventory as "INVENTORY", catalog as "CATALOG" }
+data Budget { amount: Amount }
+
+Budget is Shown {
+  fn text(self) -> Text { "{@amount}" }
+}
+
+Budget is FromText {
+  misfit = "must be {money.amount_form}"
+  fn read(text: Str) -> Budget? { Budget { amount: try money.read_amount(text) } }
+}
 
 data Failure { exit_code: u8, message: Text }
 
@@ -47,9 +68,17 @@ fn run(options: Options) {
     }
   }
 
-  // Nothing is printed until both files have been read without a mistake.
+  claim before sheets.read_offers(text) {
+    any io.read(path, _) returned contents {
+      options.offers is some(file) and path == file.path() and text.bytes == contents
+    }
+  }
+
+  // Nothing is printed until every file has been read without a mistake.
   claim before io.with_stdout(_) {
-    sheets.read_inventory returned _ and sheets.read_catalog returned _
+    sheets.read_inventory returned _
+      and sheets.read_catalog returned _
+      and (options.offers is none or sheets.read_offers returned _)
   }
 
   // And that's the only way that it prints.
@@ -59,21 +88,36 @@ fn run(options: Options) {
   claim if succeeds {
     any sheets.read_inventory(_) returned lots {
       any sheets.read_catalog(_) returned slots {
-        io.printed() == report.want_list(Album(lots, slots)).bytes
+        if options.offers is none {
+          io.printed() == report.want_list(Album(lots, slots)).bytes
+        } else {
+          any sheets.read_offers(_) returned offers {
+            io.printed()
+              == report.shopping_list(
+                Purchase(Album(lots, slots), offers, options.budget?.amount)
+              ).bytes
+          }
+        }
       }
     }
   }
 
   lots = load(options.inventory, sheets.read_inventory)
   slots = load(options.catalog, sheets.read_catalog)
-  text = report.want_list(Album(lots, slots))
+  text = if options.offers is some(file) {
+    offers = load(file, sheets.read_offers)
+    report.shopping_list(Purchase(Album(lots, slots), offers, options.budget?.amount))
+  } else {
+    report.want_list(Album(lots, slots))
+  }
+
   io.with_stdout(add => add(text)) catch e {
     fail Failure { exit_code: 3, message: "the list is incomplete: {e.text()}" }
   }
 }
 
 fn main() -> u8 {
-  // Given two files, it exits with 0 just when their list was printed.
+  // Given a right command line, it exits with 0 just when the list was printed.
   claim cli.read called
   claim if cli.read returned _ { (result == 0) == (run returned _) }
 

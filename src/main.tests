@@ -3,6 +3,7 @@ import server/scenarios { CommandResult, run_command, start_command, write_file 
 
 const inventory_headings = "stamp,perforation,watermark,quantity\n"
 const catalog_headings = "set,stamp,description,perforation,watermark,optional\n"
+const offer_headings = "dealer,stamp,perforation,watermark,quantity,price\n"
 
 // Runs a test's commands on a machine that has these two files.
 fn with_whole_files(inventory: Str, catalog: Str, scene: fn()) {
@@ -344,5 +345,222 @@ test "a reader that goes away ends the tool with 141" with scenarios {
     process = start_command("mine.csv sets.csv")
     process.close_output()
     expect process.wait_for_exit(1m) == 141
+  })
+}
+
+const shop = "mine.csv sets.csv --offers offers.csv"
+
+fn with_offers(owned: Str, listed: Str, offered: Str, scene: fn()) {
+  with_files(owned, listed, () => {
+    write_file("offers.csv", "{offer_headings}{offered}")
+    scene()
+  })
+}
+
+fn expect_shopping(owned: Str, listed: Str, offered: Str, options: Str, list: Str) {
+  with_offers(owned, listed, offered, () => {
+    expect run_command("{shop} {options}".trim()) == CommandResult { stdout: "{list}\n" }
+  })
+}
+
+test "she's told to buy the cheap variety that frees her own copy" with scenarios {
+  owned = "GB 17,16,Large Crown,1"
+  listed = """
+    Perforations,GB 17,1d red,16,,
+    Watermarks,GB 17,1d red,,Large Crown,
+    Watermarks,GB 2,2d blue,,Small Crown,
+    """
+  offered = """
+    Adams,GB 17,14,Large Crown,1,40
+    Baker,GB 17,16,Small Crown,2,3
+    Adams,GB 2,imperf,Small Crown,1,17.01
+    """
+  list = """
+    Buy from Baker: 3.00
+      Line  Stamp  Perforation  Watermark    Copies  Each
+      3     GB 17  16           Small Crown  1       3.00
+
+    Watermarks: gains 1, then missing 1 of 2 mandatory
+      Stamp  Description  Perforation  Watermark
+      GB 17  1d red       any          Large Crown
+          What you own of this is counted in: Perforations
+
+    Spend 3.00 of 20.00
+    In all: gains 1, then missing 1 of 3 mandatory
+    """
+  expect_shopping(owned, listed, offered, "--budget 20", list)
+}
+
+test "the budget goes to mandatory slots first, and may be spent to the last cent" with scenarios {
+  owned = ""
+  listed = """
+    A,US 1,5c brown,,,
+    A,US 2,10c black,,,
+    A,US 3,1c blue,,,yes
+    A,US 4,3c red,,,yes
+    A,US 5,12c black,,,yes
+    B,US 6,24c lilac,,,
+    """
+  offered = """
+    Adams,US 4,15,none,1,0.2
+    Adams,US 3,15,no wmk,1,0.10
+    Adams,US 5,15,none,1,0.30
+    Adams,US 2,imperf,none,1,6
+    Adams,US 1,imperf,none,1,4
+    Adams,US 6,15,none,1,7
+    """
+  list = """
+    Buy from Adams: 10.30
+      Line  Stamp  Perforation  Watermark  Copies  Each
+      2     US 4   15           none       1       0.20
+      3     US 3   15           no wmk     1       0.10
+      5     US 2   imperf       none       1       6.00
+      6     US 1   imperf       none       1       4.00
+
+    A: gains 4, then missing 0 of 2 mandatory, 1 of 3 optional
+      Stamp  Description  Perforation  Watermark
+      US 1   5c brown     any          any
+      US 2   10c black    any          any
+      US 3   1c blue      any          any        (optional)
+      US 4   3c red       any          any        (optional)
+
+    Spend 10.30 of 10.30
+    In all: gains 4, then missing 1 of 3 mandatory, 1 of 3 optional
+    """
+  expect_shopping(owned, listed, offered, "--budget 10,3", list)
+}
+
+test "dealers come as they first appear, and at one price the earlier row is used up"
+    with scenarios {
+  owned = "FR 1,14,none,1"
+  listed = """
+    A,FR 1,10c,,,
+    A,FR 1,10c,,,
+    A,FR 1,10c,,,
+    A,FR 1,10c,,,
+    B,FR 2,15c,,,
+    B,FR 3,20c,14,,yes
+    """
+  offered = """
+    Cole,FR 2,14,none,0,0
+    Adams,FR 1,14,none,2,5
+    Cole,FR 1,13½,none,1000000000000,5.00
+    Adams,FR 2,14,none,9,0
+    Adams,FR 3,15,none,1,0
+    """
+  list = """
+    Buy from Cole: 5.00
+      Line  Stamp  Perforation  Watermark  Copies  Each
+      4     FR 1   13½          none       1       5.00
+
+    Buy from Adams: 10.00
+      Line  Stamp  Perforation  Watermark  Copies  Each
+      3     FR 1   14           none       2       5.00
+      5     FR 2   14           none       1       0.00
+
+    A: gains 3, then missing 0 of 4 mandatory
+      Stamp  Description  Perforation  Watermark
+      FR 1   10c          any          any
+          What you own of this is counted in: A
+      FR 1   10c          any          any
+          What you own of this is counted in: A
+      FR 1   10c          any          any
+          What you own of this is counted in: A
+
+    B: gains 1, then missing 0 of 1 mandatory, 1 of 1 optional
+      Stamp  Description  Perforation  Watermark
+      FR 2   15c          any          any
+
+    Spend 15.00
+    In all: gains 4, then missing 0 of 5 mandatory, 1 of 1 optional
+    """
+  expect_shopping(owned, listed, offered, "", list)
+}
+
+test "a gained slot keeps its hints, so that she's warned of what she may own" with scenarios {
+  owned = """
+    gb 1,imperf,Large Crown,1
+    GB 1,imperf,Lg Crown,1
+    """
+  listed = "A,GB 1,1d black,imperf,Large Crown,"
+  offered = "Adams,GB 1,imperf,Large Crown,1,999999999.99"
+  list = """
+    Buy from Adams: 999999999.99
+      Line  Stamp  Perforation  Watermark    Copies  Each
+      2     GB 1   imperf       Large Crown  1       999999999.99
+
+    A: gains 1, then missing 0 of 1 mandatory
+      Stamp  Description  Perforation  Watermark
+      GB 1   1d black     imperf       Large Crown
+          Check the name: line 2 of your inventory has "gb 1".
+          Check the spelling: line 3 of your inventory has "Lg Crown".
+
+    Spend 999999999.99
+    In all: gains 1, then missing 0 of 1 mandatory
+    """
+  expect_shopping(owned, listed, offered, "", list)
+}
+
+test "a purchase that's free is still a purchase, and no offers are none" with scenarios {
+  with_offers("", "A,GB 1,,,,", "Adams,GB 1,,,1,0", () => {
+    expect run_command("{shop} --budget 0").stdout
+      .ends_with("\nSpend 0.00 of 0.00\nIn all: gains 1, then missing 0 of 1 mandatory\n")
+  })
+
+  list = "Nothing to buy.\nIn all: gains 0, then missing 1 of 1 mandatory"
+  expect_shopping("", "A,GB 1,,,,", "", each("", "--budget 5"), list)
+}
+
+test "an empty catalog says so, once the offers are accepted" with scenarios {
+  expect_shopping("", "", "Adams,GB 1,,,1,5", "--budget 5", "The catalog has no slots.")
+  with_offers("", "", "Adams,GB 1,,,1,", () => {
+    expect run_command(shop) == CommandResult {
+      exit_code: 1,
+      stderr: "wantlist: offers.csv, line 2: the price is blank\n",
+    }
+  })
+}
+
+test "a mistake in the offers stops the list, even in a row that's of no use" with scenarios {
+  with_offers("", "A,GB 1,1d black,,,", "Adams,GB 1,,,1,5\nAdams,FR 9,,,1,\"1,250\"", () => {
+    problem =
+      "the price \"1,250\" should be 1 to 9 digits and at most 2 decimals, such as 12 or 12.50"
+    expect run_command(shop)
+      == CommandResult { exit_code: 1, stderr: "wantlist: offers.csv, line 3: {problem}\n" }
+  })
+}
+
+test "the offers are read last, and exit with 2 if they can't be" with scenarios {
+  with_files("", ",GB 1,,,,", () => {
+    expect run_command(shop)
+      == CommandResult { exit_code: 1, stderr: "wantlist: sets.csv, line 2: the set is blank\n" }
+  })
+
+  with_files("", "A,GB 1,,,,", () => {
+    expect run_command(shop)
+      == CommandResult { exit_code: 2, stderr: "wantlist: offers.csv: no such file or folder\n" }
+
+    write_file("offers.csv", concat([offer_headings, "Adams,GB 1,,,1,", [0xa3], "5\n"]))
+    expect run_command(shop) == CommandResult {
+      exit_code: 2,
+      stderr: "wantlist: offers.csv, line 2: it isn't UTF-8 text\n",
+    }
+  })
+}
+
+test "a wrong budget, or one without offers, is a wrong command line" with scenarios {
+  with_offers("GB 1,,,", "A,GB 1,,,,", "", () => {
+    alone = run_command("mine.csv sets.csv --budget 20")
+    expect alone.exit_code == 2 and alone.stdout == "" and alone.stderr.contains("needs --offers")
+
+    wrong = run_command("{shop} --budget={each("", "£5", "1,250", "-5", "5.", "1000000000")}")
+    expect wrong.exit_code == 2 and wrong.stdout == "" and wrong.stderr.contains("--budget must be")
+  })
+}
+
+test "the offers can't send control codes to the terminal" with scenarios {
+  with_offers("", "A,GB 1,,,,", "A\u{1b}[2J,GB 1,,\"two\nlines\u{7}\",1,5", () => {
+    list = run_command(shop).stdout
+    expect list.starts_with("Buy from A\u{fffd}[2J: ") and list.contains("two lines\u{fffd}  1")
   })
 }

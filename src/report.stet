@@ -1,12 +1,15 @@
-// Writes the want list: the sets in the catalog's order, each with the stamps that it lacks.
+// Writes the want list: the sets in the catalog's order, each with the stamps that it lacks. Or
+// writes the shopping list: what to buy from each dealer, and what each set gains by it.
 import printf
 import unicode
 import ./album { Album }
 import ./hints { Hints }
-import ./stamps { Demand, Slot }
+import ./purchase { Item, Purchase, cost }
+import ./stamps { Demand, Finding, Slot }
 import ./wants { Tally, Wants }
 
 const headings: List<Text> = ["Stamp", "Description", "Perforation", "Watermark"]
+const item_headings: List<Text> = ["Line", "Stamp", "Perforation", "Watermark", "Copies", "Each"]
 
 pub fn want_list(album: Album) -> Text {
   wants = Wants(album)
@@ -24,7 +27,46 @@ pub fn want_list(album: Album) -> Text {
     text.add("In all: missing {tally_text(wants.tally)}\n")
   }
 
+  printable(text)
+}
+
+pub fn shopping_list(purchase: Purchase) -> Text {
+  if purchase.before.slots.is_empty() { return want_list(purchase.before) }
+  items = purchase.items.sorted_by(item => item.offer.lot.entry.line)
+  gains = Wants.met(purchase.gained, purchase.after)
+  hints = Hints(purchase.before)
+  var text = ""
+  for dealer, offered in items.group_by(item => item.offer.dealer) {
+    bought = offered.filter(item => item.copies > 0)
+    if bought.is_empty() { continue }
+    text.add("Buy from {dealer}: {cost(bought)}\n")
+    for line in item_lines(bought) { text.add("  {line}\n") }
+    text.add("\n")
+  }
+
+  for section in gains.sections {
+    text.add("{section.set}: {gains_text(section.wanted, section.tally)}\n")
+    for line in stamp_lines(section.wanted, hints) { text.add("  {line}\n") }
+    text.add("\n")
+  }
+
+  text.add("{spending_text(purchase)}\n")
+  text.add("In all: {gains_text(purchase.gained, gains.tally)}\n")
+  printable(text)
+}
+
+fn printable(text: Str) -> Text {
   text.lines().map(line => "{printf.replace_control_chars(line)}\n").join("")
+}
+
+fn spending_text(purchase: Purchase) -> Text {
+  if purchase.items.all(item => item.copies == 0) { return "Nothing to buy." }
+  spend = "Spend {cost(purchase.items)}"
+  if purchase.budget is some(budget) { "{spend} of {budget}" } else { spend }
+}
+
+fn gains_text(gained: [Slot], tally: Tally) -> Text {
+  "gains {gained.size}, then missing {tally_text(tally)}"
 }
 
 // Returns, for example, "2 of 5 mandatory, 0 of 1 optional".
@@ -64,4 +106,25 @@ fn cells(slot: Slot) -> List<Text> {
 
 fn demand_text(demand: Demand, as_listed: Str) -> Str {
   if demand is :whichever { "any" } else { as_listed }
+}
+
+fn item_lines(bought: [Item]) -> List<Text> {
+  aligned = unicode.format_table([item_headings] + bought.map(item_cells), [])
+  aligned.lines().map(line => copy line)
+}
+
+fn item_cells(item: Item) -> List<Text> {
+  offer = item.offer
+  [
+    "{offer.lot.entry.line}",
+    offer.lot.stamp,
+    finding_text(offer.lot.perforation, offer.perforation),
+    finding_text(offer.lot.watermark, offer.watermark),
+    "{item.copies}",
+    "{offer.price}",
+  ]
+}
+
+fn finding_text(finding: Finding, as_offered: Str) -> Str {
+  if finding is :unidentified { "?" } else { as_offered }
 }

@@ -74,6 +74,21 @@ pub fn Wants.new(album: Album) -> Wants {
   Wants { sections, tally: tally(missing, album.slots) }
 }
 
+// The part of the want list that a purchase takes off it, with the totals for after the purchase.
+pub fn Wants.met(gained: [Slot], after: Album) -> Wants {
+  missing = after.missing()
+  missing_by_set = by_set(missing)
+  gained_by_set = by_set(gained)
+  var sections = List<Section>()
+  for set, slots in by_set(after.slots) {
+    wanted = gained_by_set.get(set) else continue
+    still_missing = missing_by_set.get(set) else List<Slot>()
+    sections.push(Section { set, wanted, tally: tally(still_missing, slots) })
+  }
+
+  Wants { sections, tally: tally(missing, after.slots) }
+}
+
 // The sets are in the order that the catalog first names them.
 fn by_set(slots: [Slot]) -> Map<Text, List<Slot>> {
   claim every slot in slots { result.has(slot.listing.set) }
