@@ -76,7 +76,7 @@ fn Hints.might_own(self, missing: Slot) -> Bool {
   claim result == any lot in @album.lots { lot.quantity > 0 and lot.might_fit(missing) }
 
   positions = @by_stamp.get(missing.stamp) else return false
-  positions.any(at => @album.lots[at].quantity > 0 and @album.lots[at].might_fit(missing))
+  positions.any(at => may_turn_out_to_fit(@album.lots[at], missing))
 }
 
 pub fn Hints.about(self, missing: Slot) -> List<Text> {
@@ -99,6 +99,24 @@ pub fn Hints.about(self, missing: Slot) -> List<Text> {
   }
 
   hints
+}
+
+// For each offered lot, whether as a row of the inventory it would qualify for a "Check" hint.
+pub fn are_worth_a_look(offered: [Lot], album: Album) -> List<Bool> {
+  missing = album.missing()
+  missing_by_stamp = missing.group_by(slot => slot.stamp)
+  is_misnamed = slips.are_misnamed(offered, album.slots, missing)
+  oddities = Oddities(offered, album.slots)
+  List.filled_by(offered.size, at => {
+    lot = offered[at]
+    is_misnamed[at]
+      or (missing_by_stamp.get(lot.stamp) is some(slots)
+        and slots.any(slot => may_turn_out_to_fit(lot, slot) or oddities.may_misspell(at, slot)))
+  })
+}
+
+fn may_turn_out_to_fit(lot: Lot, missing: Slot) -> Bool {
+  lot.quantity > 0 and lot.might_fit(missing)
 }
 
 fn quotation(lot: Lot, cell: Str) -> Text {

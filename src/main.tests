@@ -501,6 +501,117 @@ test "a gained slot keeps its hints, so that she's warned of what she may own" w
   expect_shopping(owned, listed, offered, "", list)
 }
 
+test "the shopping list has the dealers, the gains, what's worth a look and the totals"
+    with scenarios {
+  owned = """
+    GB 1,imperf,Small Crown,1
+    GB 17,16,Small Crown,1
+    GB 43,14,Large Crown,2
+    GB 48,14,?,1
+    """
+  listed = """
+    One of each design,GB 1,1d black,,,
+    One of each design,GB 17,1d red-brown,,,
+    One of each design,GB 43,1d rose-red,,,
+    One of each design,GB 48,½d rose-red,,,
+    Perforated reds,GB 17,1d red-brown,16,Small Crown,
+    Perforated reds,GB 43,1d rose-red,14,Large Crown,
+    Perforated reds,GB 48,½d rose-red,14,Half Penny,
+    Perforated reds,GB 43,1d rose-red,14,Large Crown inverted,yes
+    First issue,GB 2,2d blue,imperf,Small Crown,
+    """
+  offered = """
+    Adams,GB 1,imperf,Small Crown,3,45
+    Baker,GB 48,Perf. 14,half penny,1,12.5
+    Baker,GB 2,imperf,Small Crown,1,80
+    ADAMS,GB 2,Imperf.,Small Crown,1,"75,25"
+    Baker,GB 17,,not checked,4,2
+    Cole,GB 17,16,Small Crown,1,9
+    Cole,GB 43,14,,1,1.5
+    """
+  list = """
+    Buy from Adams: 75.25
+      Line  Stamp  Perforation  Watermark    Copies  Each
+      5     GB 2   Imperf.      Small Crown  1       75.25
+
+    Buy from Baker: 14.50
+      Line  Stamp  Perforation  Watermark   Copies  Each
+      3     GB 48  Perf. 14     half penny  1       12.50
+      6     GB 17  ?            ?           1       2.00
+
+    One of each design: gains 1, then missing 0 of 4 mandatory
+      Stamp  Description   Perforation  Watermark
+      GB 17  1d red-brown  any          any
+          What you own of this is counted in: Perforated reds
+
+    Perforated reds: gains 1, then missing 0 of 3 mandatory, 1 of 1 optional
+      Stamp  Description  Perforation  Watermark
+      GB 48  ½d rose-red  14           Half Penny
+          Check before buying: a copy that you haven't fully identified could be this.
+
+    First issue: gains 1, then missing 0 of 1 mandatory
+      Stamp  Description  Perforation  Watermark
+      GB 2   2d blue      imperf       Small Crown
+
+    Worth a look: line 8, GB 43 from Cole at 1.50
+
+    Spend 89.75
+    In all: gains 3, then missing 0 of 8 mandatory, 1 of 1 optional
+    """
+  expect_shopping(owned, listed, offered, "", list)
+}
+
+test "an offer that would get a hint in the inventory is worth a look, at any price"
+    with scenarios {
+  owned = "GB 5,14,Star,1"
+  listed = """
+    A,GB 1,1d black,imperf,Large Crown,
+    A,GB 5,1s green,14,Star,
+    """
+  offered = """
+    Adams,GB 1,imperf,Large Crown?,1,3
+    Adams,gb-1,imperf,Large Crown,1,4
+    Baker,GB 1,imperf,Lg Crown,1,900
+    Baker,GB 1,14,,1,1
+    Baker,GB 1,imperf,,0,1
+    Baker,GB 5,14,,1,1
+    Baker,GB 1,imperf,Large Crown,1,50.01
+    Baker,FR 9,,,1,1
+    """
+  list = """
+    Worth a look: line 2, GB 1 from Adams at 3.00
+    Worth a look: line 3, gb-1 from Adams at 4.00
+    Worth a look: line 4, GB 1 from Baker at 900.00
+
+    Nothing to buy.
+    In all: gains 0, then missing 1 of 2 mandatory
+    """
+  expect_shopping(owned, listed, offered, "--budget 50", list)
+}
+
+test "every row that qualifies is worth a look, once, even if it's bought" with scenarios {
+  listed = "A,GB 1,,,,\nA,GB 1,,14,,\nA,GB 1,,16,,yes"
+  offered = "Adams,GB 1,,,1,2\nADAMS,GB 1,,,1,3\nBaker,gb1,,,1,4\nBaker,gb1,,,1,5\nCole,gb1,,,0,1"
+  list = """
+    Buy from Adams: 2.00
+      Line  Stamp  Perforation  Watermark  Copies  Each
+      2     GB 1   ?            ?          1       2.00
+
+    A: gains 1, then missing 1 of 2 mandatory, 1 of 1 optional
+      Stamp  Description  Perforation  Watermark
+      GB 1                any          any
+
+    Worth a look: line 2, GB 1 from Adams at 2.00
+    Worth a look: line 3, GB 1 from Adams at 3.00
+    Worth a look: line 4, gb1 from Baker at 4.00
+    Worth a look: line 5, gb1 from Baker at 5.00
+
+    Spend 2.00
+    In all: gains 1, then missing 1 of 2 mandatory, 1 of 1 optional
+    """
+  expect_shopping("", listed, offered, "", list)
+}
+
 test "a purchase that's free is still a purchase, and no offers are none" with scenarios {
   with_offers("", "A,GB 1,,,,", "Adams,GB 1,,,1,0", () => {
     expect run_command("{shop} --budget 0").stdout

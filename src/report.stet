@@ -3,9 +3,9 @@
 import printf
 import unicode
 import ./album { Album }
-import ./hints { Hints }
+import ./hints { Hints, are_worth_a_look }
 import ./purchase { Item, Purchase, cost }
-import ./stamps { Demand, Finding, Slot }
+import ./stamps { Demand, Finding, Offer, Slot }
 import ./wants { Tally, Wants }
 
 const headings: List<Text> = ["Stamp", "Description", "Perforation", "Watermark"]
@@ -50,6 +50,7 @@ pub fn shopping_list(purchase: Purchase) -> Text {
     text.add("\n")
   }
 
+  text.add(worth_a_look_text(items, purchase.before))
   text.add("{spending_text(purchase)}\n")
   text.add("In all: {gains_text(purchase.gained, gains.tally)}\n")
   printable(text)
@@ -57,6 +58,18 @@ pub fn shopping_list(purchase: Purchase) -> Text {
 
 fn printable(text: Str) -> Text {
   text.lines().map(line => "{printf.replace_control_chars(line)}\n").join("")
+}
+
+fn worth_a_look_text(items: [Item], album: Album) -> Text {
+  is_worth_a_look = are_worth_a_look(items.map(item => item.offer.lot), album)
+  var text = ""
+  for at, item in items {
+    if not is_worth_a_look[at] { continue }
+    Offer { dealer, lot, price, .. } = item.offer
+    text.add("Worth a look: line {lot.entry.line}, {lot.stamp} from {dealer} at {price}\n")
+  }
+
+  if text.is_empty() { text } else { "{text}\n" }
 }
 
 fn spending_text(purchase: Purchase) -> Text {

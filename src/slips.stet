@@ -43,6 +43,20 @@ pub fn Strays.find(self, missing: Slot) -> Size? {
   @first_by_name.get(bare_name(missing.stamp))
 }
 
+// For each lot, whether it's in no catalog row but nearly has the name of a missing stamp.
+pub fn are_misnamed(lots: [Lot], slots: [Slot], missing: [Slot]) -> List<Bool> {
+  claim result.size == lots.size
+  claim every at, lot in lots {
+    result[at] == any slot in missing { is_stray(lot, bare_name(slot.stamp), slots) }
+  }
+
+  listed = Set.of(slots.map(slot => slot.stamp[..]))
+  names = Set.of(missing.map(slot => bare_name(slot.stamp)))
+  lots.map(
+    lot => lot.quantity > 0 and not listed.has(lot.stamp) and names.has(bare_name(lot.stamp))
+  )
+}
+
 // A stamp's name without its letter case, spaces, hyphens and full stops.
 fn bare_name(stamp: Str) -> Text {
   parts = unicode.split_where(stamp, c => c is ' ' | '.' | '-' | '\u{2010}' | '\u{2011}')
@@ -111,6 +125,11 @@ pub fn Oddities.find(self, missing: Slot) -> (Size, Text)? {
   }
 
   none
+}
+
+// Whether the row at this position may misspell the missing variety, even if it isn't the first.
+pub fn Oddities.may_misspell(self, at: Size, missing: Slot) -> Bool {
+  misspelled_cell(@lots[at], @unfamiliar[at], missing) is not none
 }
 
 // For each lot, those of its words that no slot, for any stamp, demands in the same column.
