@@ -55,3 +55,4 @@ None.
 - A copy that costs nothing is only bought if it fills a slot. If all that I buy is free, the list
   says `Spend 0.00`.
 - An offer with a quantity of 0 is never "Worth a look". One that I'm told to buy can be.
+- Giving `--offers` or `--budget` twice is a wrong command line.

@@ -121,7 +121,8 @@ fn main() -> u8 {
   claim cli.read called
   claim if cli.read returned _ { (result == 0) == (run returned _) }
 
-  options = cli.read<Options>("wantlist") catch e { return cli.report(e) }
+  // A second --offers is refused, since one of the two files would go unread.
+  options = cli.read<Options>("wantlist", reject_repeats: true) catch e { return cli.report(e) }
   run(options) catch failure {
     return io.report(failure.exit_code, "wantlist: {system.unquoted_line(failure.message)}")
   }

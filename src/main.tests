@@ -669,6 +669,13 @@ test "a wrong budget, or one without offers, is a wrong command line" with scena
   })
 }
 
+test "a second file of offers or a second budget is refused, and not passed over" with scenarios {
+  with_offers("", "A,GB 1,,,,", "Adams,GB 1,,,1,5", () => {
+    twice = run_command("{shop} {each("--offers offers.csv", "--budget 1 --budget 9")}")
+    expect twice.exit_code == 2 and twice.stdout == "" and twice.stderr.contains("given twice")
+  })
+}
+
 test "the offers can't send control codes to the terminal" with scenarios {
   with_offers("", "A,GB 1,,,,", "A\u{1b}[2J,GB 1,,\"two\nlines\u{7}\",1,5", () => {
     list = run_command(shop).stdout
