@@ -1,5 +1,6 @@
 // Compares the printed list with a model that tries every way of placing the copies. The model is
 // written from SPEC.md and README.md, and calls none of the program's code.
+import ./money { Amount, Money }
 import ./sheets
 
 type Trait = blank | first | second | third
@@ -222,7 +223,7 @@ fn plain(line: Str) -> Text {
   "{counted_in}{sets.split_text("; ").list().sorted().join("; ")}"
 }
 
-fn expect_model(take owned: List<Owned>, listed: List<Listed>) {
+fn album_of(owned: [Owned], listed: [Listed]) -> Album {
   var inventory = "stamp,perforation,watermark,quantity\n"
   for lot in owned {
     inventory.add("{lot.stamp()},{lot.perforation()},{lot.watermark()},{lot.quantity}\n")
@@ -234,8 +235,11 @@ fn expect_model(take owned: List<Owned>, listed: List<Listed>) {
     catalog.add("{slot.set_cell()},{slot.variety.cells("").join(",")},{optional},#{at}\n")
   }
 
-  album = Album(sheets.read_inventory(inventory), sheets.read_catalog(catalog))
-  printed = want_list(album).lines().map(plain)
+  Album(sheets.read_inventory(inventory), sheets.read_catalog(catalog))
+}
+
+fn expect_model(take owned: List<Owned>, listed: List<Listed>) {
+  printed = want_list(album_of(owned, listed)).lines().map(plain)
 
   // The rules settle which slots are filled, but not always by which copy, and a hint shows that.
   filled = best_way(owned, listed)
@@ -305,4 +309,165 @@ test "a long set has each missing stamp once, above its own hint" {
   album = Album(sheets.read_inventory(inventory), sheets.read_catalog(catalog))
   expect want_list(album).lines().map(plain)
     == expected + ["", "In all: missing 300 of 300 mandatory"]
+}
+
+// The model of the shopping list tries every purchase, and every way of placing its copies.
+type Dealer = adams | baker
+type Cents = Int where 0 <= it <= 3
+type BudgetCents = Int where 0 <= it <= 6
+data Offered { dealer: Dealer, is_in_capitals: Bool, lot: Owned, cents: Cents }
+
+fn Offered.dealer_cell(self) -> Text {
+  if @is_in_capitals { @dealer.name.upper_ascii() } else { @dealer.name }
+}
+
+fn in_money(cents: Int) -> Text { "{cents / 100}.{(cents % 100).zero_pad(2)}" }
+
+// `copies` has how many are bought from each row.
+data Basket { offered: List<Offered>, copies: List<Quantity> }
+
+fn every_basket(offered: [Offered]) -> List<Basket> {
+  var choices: List<List<Quantity>> = [[]]
+  for offer in offered {
+    counts: List<Quantity> = List.filled_by(offer.lot.quantity + 1, count => Quantity(count))
+    choices = choices.flat_map(earlier => counts.map(count => earlier + [count]))
+  }
+
+  choices.map(copies => Basket { offered, copies })
+}
+
+fn Basket.rows(self) -> List<Int> { List.filled_by(@offered.size, row => row) }
+
+fn Basket.cents(self, rows: [Int]) -> Int { rows.sum(row => @offered[row].cents * @copies[row]) }
+
+fn Basket.lots(self) -> List<Owned> {
+  @rows().map(row => Owned { ..@offered[row].lot, quantity: @copies[row] })
+}
+
+fn best_basket(owned: [Owned], listed: [Listed], offered: [Offered], budget: Int?) -> Basket {
+  affordable = every_basket(offered)
+    .filter(basket => not (budget is some(limit) and basket.cents(basket.rows()) > limit))
+  affordable.min_by(basket => {
+    filled = best_way(owned + basket.lots(), listed)
+    (
+      -filled.count(at => not listed[at].is_optional),
+      -filled.size,
+      basket.cents(basket.rows()),
+      basket.copies.sum(count => Int(count)),
+      basket.copies.map(count => -count),
+    )
+  }) else panic("buying nothing is affordable")
+}
+
+fn Basket.dealer_name(self, dealer: Dealer) -> Text {
+  first = @offered.first_where(offer => offer.dealer == dealer) else panic("it has made an offer")
+  first.dealer_cell()
+}
+
+fn Basket.dealer_lines(self) -> List<Text> {
+  var lines = List<Text>()
+  for dealer in Set.of(@offered.map(offer => offer.dealer)) {
+    rows = @rows().filter(row => @offered[row].dealer == dealer and @copies[row] > 0)
+    if rows.is_empty() { continue }
+    lines.push("Buy from {@dealer_name(dealer)}: {in_money(@cents(rows))}")
+    lines.push("Line Stamp Perforation Watermark Copies Each")
+    for row in rows {
+      Offered { lot, cents, .. } = @offered[row]
+      perforation = if lot.variety.perforation == :blank { "?" } else { lot.perforation() }
+      watermark = if lot.variety.watermark == :blank { "?" } else { lot.watermark() }
+      lines.push(
+        "{row + 2} {lot.stamp()} {perforation} {watermark} {@copies[row]} {in_money(cents)}"
+      )
+    }
+
+    lines.push("")
+  }
+
+  lines
+}
+
+// Each offer is tried as the only row of the inventory, under each slot that's empty today.
+fn Basket.look_lines(self, today: Model) -> List<Text> {
+  empty = today.slots().filter(at => not today.filled.has(at))
+  var lines = List<Text>()
+  for row, offer in @offered {
+    alone = Model { ..today, owned: [offer.lot], source: [] }
+    if empty.any(at => alone.entry(at).any(line => line.starts_with("Check "))) {
+      seller = "{@dealer_name(offer.dealer)} at {in_money(offer.cents)}"
+      lines.push("Worth a look: line {row + 2}, {offer.lot.stamp()} from {seller}")
+    }
+  }
+
+  if lines.is_empty() { lines } else { lines + [""] }
+}
+
+fn Basket.lines(self, today: Model, budget: Int?) -> List<Text> {
+  after = Model { ..today, filled: best_way(today.owned + @lots(), today.listed) }
+  gained = after.filled.filter(at => not today.filled.has(at))
+  expect today.filled.all(at => after.filled.has(at))
+  expect gained.size == @copies.sum(count => Int(count))
+
+  var lines = @dealer_lines()
+  for set in Set.of(today.listed.map(slot => slot.set)) {
+    slots = today.slots().filter(at => today.listed[at].set == set)
+    shown = slots.filter(at => gained.has(at))
+    if shown.is_empty() { continue }
+    lines.push("{today.set_name(slots[0])}: gains {shown.size}, then missing {after.tally(slots)}")
+    lines.push("Stamp Description Perforation Watermark")
+    for at in shown { lines.append(today.entry(at)) }
+    lines.push("")
+  }
+
+  lines.append(@look_lines(today))
+  limit = if budget is some(cents) { " of {in_money(cents)}" } else { "" }
+  is_empty = @copies.all(count => count == 0)
+  lines.push(if is_empty { "Nothing to buy." } else { "Spend {in_money(@cents(@rows()))}{limit}" })
+  lines + ["In all: gains {gained.size}, then missing {after.tally(today.slots())}"]
+}
+
+fn expect_shopping_model(
+  take owned: List<Owned>,
+  listed: List<Listed>,
+  offered: [Offered],
+  budget: BudgetCents?,
+) {
+  var offers = "dealer,price,stamp,perforation,watermark,quantity\n"
+  for offer in offered {
+    lot = offer.lot
+    offers.add("{offer.dealer_cell()},{in_money(offer.cents)},")
+    offers.add("{lot.stamp()},{lot.perforation()},{lot.watermark()},{lot.quantity}\n")
+  }
+
+  album = album_of(owned, listed)
+  amount = budget.map(cents => Amount(Money.units(cents)))
+  printed = shopping_list(Purchase(album, sheets.read_offers(offers), amount)).lines().map(plain)
+
+  basket = best_basket(owned, listed, offered, budget)
+  filled = best_way(owned, listed)
+  allowed = sources(edit owned, listed, filled)
+    .map(source => basket.lines(Model { owned, listed, filled, source }, budget))
+  expect printed == (allowed.first_where(lines => lines == printed) else allowed[0])
+}
+
+test "the shopping list, with its totals and hints, is that of the best purchase" (
+  owned: [Owned; 2],
+  listed: [Listed; 6],
+  offered: [Offered; 4],
+  budget: BudgetCents?,
+) {
+  expect_shopping_model(
+    owned.map(lot => Owned { ..lot, naming: :right }),
+    listed.map(slot => slot),
+    offered.map(offer => Offered { ..offer, lot: Owned { ..offer.lot, naming: :right } }),
+    budget,
+  )
+}
+
+test "and so it is when she and the dealers have made slips" (
+  owned: [Owned; 3],
+  listed: [Listed; 3],
+  offered: [Offered; 4],
+  budget: BudgetCents?,
+) {
+  expect_shopping_model(owned.map(lot => lot), listed.map(slot => slot), offered, budget)
 }
