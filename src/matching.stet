@@ -1,7 +1,7 @@
 // Shares out lots of copies among slots, both known here only by their positions. It's a maximum
 // bipartite matching by augmenting paths. Slots are filled in order, and a filled slot may swap its
 // copy for another but is never emptied, so the earlier slot wins when there isn't enough for both.
-part proofs/matching
+part proofs/matching, proofs/mirror
 
 // Slots that demand the same are of one kind, so that a search goes through their lots only once.
 pub data Problem {
@@ -38,6 +38,11 @@ pub spec fn copies_used(lot_of: [Size?], lot: Int) -> Int {
 }
 
 pub spec fn filled_count(lot_of: [Size?]) -> Int { lot_of.count(filler => filler is not none) }
+
+// Counts the slots that are filled from the lots before `end`.
+pub spec fn filled_from_first(lot_of: [Size?], end: Int) -> Int {
+  lot_of.count(filler => filler is some(lot) and lot < end)
+}
 
 type Matching {
   lot_of: List<Size?>,       // For each slot so far, the lot that fills it.
@@ -107,10 +112,39 @@ pub fn assign(problem: Problem) -> List<Size?> {
 
 // Brings in the lots one after another, and returns how many more slots can be filled with each.
 pub fn useful_copies(problem: Problem) -> List<Size> {
+  proved require problem.is_well_formed()
+  claim result.size == problem.quantities.size
+  claim every lot, useful in result { useful <= problem.quantities[lot] }
+
+  // No placement fills more slots from the lots before `end`, whatever `end` is.
+  claim every other: List<Size?> {
+    if problem.allows(other) {
+      every end in 0..=result.size { filled_from_first(other, end) <= result[..end].sum() }
+    }
+  }
+
   var mirror = problem.mirrored()
   var matching = Matching(mirror), useful = List<Size>()
   for lot, quantity in problem.quantities {
+    invariant mirror.is_mirror_of(problem), matching.is_complete(mirror)
+    invariant useful.size == lot, useful.sum() == filled_count(matching.lot_of)
+    invariant every done, count in useful { count <= problem.quantities[done] }
+    invariant every done in 0..lot {
+      matching.has_had_turn(mirror, done, problem.quantities[done])
+    }
+
+    invariant every other: List<Size?> {
+      if problem.allows(other) {
+        every end in 0..=lot { filled_from_first(other, end) <= useful[..end].sum() }
+      }
+    }
+
     useful.push(matching.add_while_filled(edit mirror, lot, quantity))
+    prove every other: List<Size?> {
+      if problem.allows(other) { filled_from_first(other, lot + 1) <= useful.sum() }
+    } by {
+      mirror_is_best(matching, mirror, problem, other, lot + 1)
+    }
   }
 
   useful
@@ -119,13 +153,28 @@ pub fn useful_copies(problem: Problem) -> List<Size> {
 // The problem with its roles exchanged, so that copies look for slots. Each kind of slot becomes a
 // lot, and each lot a kind. Its slots, which stand for copies, are left for the caller to add.
 fn Problem.mirrored(self) -> Problem {
+  proved require @is_well_formed()
+  claim result.is_mirror_of(self), result.is_well_formed(), result.kind_of.is_empty()
+
   var fitting = List.filled(@quantities.size, List<Size>())
   for kind, lots in @fitting {
-    for lot in lots { fitting[lot].push(kind) }
+    invariant fitting.size == @quantities.size, lists_kinds(fitting, @fitting, kind)
+
+    for at, lot in lots {
+      invariant fitting.size == @quantities.size, lists_kinds(fitting, @fitting, kind)
+      invariant every done in lots[..at] { fitting[done].has(kind) }
+
+      fitting[lot].push(kind)
+    }
   }
 
   var quantities = List.filled(@fitting.size, Size(0))
-  for kind in @kind_of { quantities[kind] += 1 }
+  for slot, kind in @kind_of {
+    invariant every other, count in quantities { count == count_of_kind(@kind_of[..slot], other) }
+
+    quantities[kind] += 1
+  }
+
   Problem { kind_of: [], fitting, quantities }
 }
 
@@ -140,7 +189,17 @@ fn Matching.new(problem: Problem) -> Matching {
 // Adds slots of one kind, and returns how many were filled. Once one stays empty, so would the
 // rest, and so a huge `most` costs nothing.
 fn Matching.add_while_filled(edit self, edit problem: Problem, kind: Size, most: Size) -> Size {
+  proved require @is_complete(problem), kind < problem.fitting.size
+  claim @is_complete(problem),
+    @has_had_turn(problem, kind, most),
+    @has_grown(problem, old self, old problem)
+  claim result <= most, filled_count(@lot_of) == old filled_count(@lot_of) + result
+
   for filled in 0..most {
+    invariant @is_complete(problem), @has_grown(problem, old self, old problem)
+    invariant filled_count(@lot_of) == old filled_count(@lot_of) + filled
+    invariant count_of_kind(problem.kind_of, kind) >= filled
+
     problem.kind_of.push(kind)
     @add_slot(problem)
     if @lot_of[@lot_of.size - 1] is none { return filled }
@@ -154,6 +213,7 @@ fn Matching.add_slot(edit self, problem: Problem) {
   proved require @is_consistent(problem), @lot_of.size < problem.kind_of.size
   proved require @is_settled(problem)
   claim @is_consistent(problem), @is_settled(problem), @lot_of.size == old @lot_of.size + 1
+  claim fills_the_same(@lot_of, old @lot_of)
 
   slot = @lot_of.size
   @lot_of.push(none)
