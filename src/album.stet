@@ -7,7 +7,7 @@ pub type Album {
   pub readonly slots: List<Slot>,    // In order of rank.
   pub readonly lot_of: List<Size?>,  // For each slot, the position of the lot that fills it.
 }
-  claim is_placement(@lots, @slots, @lot_of)
+  claim is_placement(@lots, @slots, @lot_of), is_in_rank_order(@slots)
 
   // No other placement fills more mandatory slots, or more slots in all.
   claim every other: List<Size?> {
@@ -67,6 +67,12 @@ pub spec fn outranks(slot: Slot, other: Slot) -> Bool {
   slot.listing.line < other.listing.line
 }
 
+pub spec fn is_in_rank_order(slots: [Slot]) -> Bool {
+  every later in 0..slots.size {
+    every earlier in 0..later { not outranks(slots[later], slots[earlier]) }
+  }
+}
+
 pub spec fn demands(slot: Slot) -> Int {
   match (slot.perforation, slot.watermark) {
     (:exactly(_), :exactly(_)) => 2
@@ -83,11 +89,10 @@ pub spec fn filled_down_to(last: Slot, slots: [Slot], lot_of: [Size?]) -> Int {
 
 pub fn Album.new(take lots: List<Lot>, take slots: List<Slot>) -> Album {
   claim result.lots == old lots, is_permutation(result.slots, old slots)
+  claim if is_in_rank_order(old slots) { result.slots == old slots }
 
   slots.sort_by_int(rank)
-  prove every later in 0..slots.size {
-    every earlier in 0..later { not outranks(slots[later], slots[earlier]) }
-  }
+  prove is_in_rank_order(slots)
 
   problem = matching_problem(lots, slots)
   lot_of = matching.assign(problem)
@@ -237,6 +242,8 @@ pub fn positions_by_stamp(lots: [Lot]) -> Map<Text, List<Size>> {
 
 // Brings in the lots one after another, and returns how many more slots can be filled with each.
 pub fn useful_copies(lots: [Lot], slots: [Slot]) -> List<Size> {
+  claim result.size == lots.size, every at, lot in lots { result[at] <= lot.quantity }
+
   matching.useful_copies(matching_problem(lots, slots))
 }
 

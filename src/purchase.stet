@@ -17,8 +17,37 @@ pub type Purchase {
   pub readonly after: Album,
   pub readonly gained: List<Slot>,  // The slots that only `after` has filled.
 }
+  claim is_allowed(@items, @budget)
+
+  // `after` is what she would have with those copies in her inventory.
+  claim @after.lots == @before.lots + @items.map(item => item.lot()), @after.slots == @before.slots
+
+  // It has emptied no slot, and filled one more for each copy.
+  claim every at, filler in @before.lot_of { filler is none or @after.lot_of[at] is not none }
+  claim @gained == newly_filled(@before, @after), @gained.size == @items.sum(item => item.copies)
+
+// No more than a dealer has, and for no more than the budget.
+pub spec fn is_allowed(items: [Item], budget: Amount?) -> Bool {
+  (every item in items { item.copies <= item.offer.lot.quantity })
+    and (if budget is some(limit) { cents(items) <= limit.units })
+}
+
+pub spec fn cents(items: [Item]) -> Int { items.sum(item => item.offer.price.units * item.copies) }
+
+pub spec fn have_same_offers(items: [Item], others: [Item]) -> Bool {
+  items.size == others.size and every at, item in items { item.offer == others[at].offer }
+}
+
+pub spec fn newly_filled(before: Album, after: Album) -> [Slot] {
+  range_list(0, before.slots.size)
+    .filter(at => before.lot_of[at] is none and after.lot_of.get(at) is some(some(_)))
+    .map(at => before.slots[at])
+}
 
 pub fn Purchase.new(before: Album, offers: [Offer], budget: Amount?) -> Purchase {
+  claim identical(result.before, before), result.budget == budget
+  claim is_permutation(result.items.map(item => item.offer), offers)
+
   // The sort is stable, so at the same price the earlier row is bought first.
   var items = offers.sorted_by(offer => offer.price).map(offer => Item { offer })
   available = before.lots + items.map(item => item.offer.lot)
@@ -27,30 +56,51 @@ pub fn Purchase.new(before: Album, offers: [Offer], budget: Amount?) -> Purchase
   buy_up_to(edit items, useful_copies(available, before.slots)[before.lots.size..], budget)
 
   after = Album(before.lots + items.map(item => item.lot()), before.slots)
-  Purchase { items, budget, before, after, gained: gained_slots(before, after) }
+  gained = gained_slots(before, after)
+  if gained.size != items.sum(item => item.copies) { panic("each copy that's bought fills a slot") }
+  Purchase { items, budget, before, after, gained }
 }
 
 // Raises each item's copies to its number in `useful`, or as near to it as the budget allows.
 fn buy_up_to(edit items: List<Item>, useful: [Size], budget: Amount?) {
+  proved require is_allowed(items, budget), useful.size == items.size
+  proved require every at, item in items { useful[at] <= item.offer.lot.quantity }
+  claim is_allowed(items, budget), have_same_offers(items, old items)
+
   var spent = cost(items)
-  for at, edit item in items {
-    price = item.offer.price
-    var more = useful[at] - item.copies
+  for at in 0..items.size {
+    invariant spent.units == cents(items), is_allowed(items, budget)
+    invariant have_same_offers(items, old items)
+
+    price = items[at].offer.price
+    var more = Size(useful[at] - items[at].copies)
     if budget is some(limit) and price > 0 { more = min(more, (limit - spent).units / price.units) }
-    item.copies += more
+    items[at].copies += more
     spent += price * more
   }
 }
 
-pub fn cost(items: [Item]) -> Money { items.sum(item => item.offer.price * item.copies) }
+pub fn cost(items: [Item]) -> Money {
+  claim result.units == cents(items)
+
+  items.sum(item => item.offer.price * item.copies)
+}
 
 // The row that she would add to her inventory.
-fn Item.lot(self) -> Lot { Lot { ..@offer.lot, quantity: @copies } }
+pub fn Item.lot(self) -> Lot { Lot { ..@offer.lot, quantity: @copies } }
 
 fn gained_slots(before: Album, after: Album) -> List<Slot> {
+  proved require after.slots == before.slots
+  claim result == newly_filled(before, after)
+  claim every at, filler in before.lot_of { filler is none or after.lot_of[at] is not none }
+
   var gained = List<Slot>()
   for at, slot in before.slots {
-    if before.lot_of[at] is none and after.lot_of[at] is not none { gained.push(slot) }
+    match (before.lot_of[at], after.lot_of[at]) {
+      (none, some(_)) => gained.push(slot)
+      (some(_), none) => panic("more copies never empty a slot")
+      else => {}
+    }
   }
 
   gained

@@ -24,16 +24,19 @@ pub spec fn Tally.is_of(self, missing: [Slot], slots: [Slot]) -> Bool {
     and @optional.total == slots.count(slot => slot.is_optional)
 }
 
-// A section has just its set's empty slots, each once and in the catalog's order, and its totals.
-pub spec fn Section.is_right(self, missing: [Slot], slots: [Slot]) -> Bool {
+// A section has just its set's slots from `shown`, each once and in the catalog's order, and the
+// set's totals.
+pub spec fn Section.is_right(self, shown: [Slot], missing: [Slot], slots: [Slot]) -> Bool {
   not @wanted.is_empty()
-    and is_permutation(@wanted, in_set(missing, @set))
+    and is_permutation(@wanted, in_set(shown, @set))
     and is_in_catalog_order(@wanted)
     and @tally.is_of(in_set(missing, @set), in_set(slots, @set))
 }
 
 pub fn Wants.new(album: Album) -> Wants {
-  claim every section in result.sections { section.is_right(album.missing(), album.slots) }
+  claim every section in result.sections {
+    section.is_right(album.missing(), album.missing(), album.slots)
+  }
 
   // Every empty slot's set has a section, and only one.
   claim every slot in album.missing() {
@@ -76,14 +79,45 @@ pub fn Wants.new(album: Album) -> Wants {
 
 // The part of the want list that a purchase takes off it, with the totals for after the purchase.
 pub fn Wants.met(gained: [Slot], after: Album) -> Wants {
+  claim every section in result.sections { section.is_right(gained, after.missing(), after.slots) }
+
+  // Every gained slot's set has a section, and only one.
+  claim every slot in gained {
+    if after.slots.has(slot) {
+      any section in result.sections { section.set == slot.listing.set }
+    }
+  }
+
+  claim every later, section in result.sections {
+    every earlier in 0..later { result.sections[earlier].set != section.set }
+  }
+
+  claim result.tally.is_of(after.missing(), after.slots)
+
   missing = after.missing()
   missing_by_set = by_set(missing)
   gained_by_set = by_set(gained)
+  slots_by_set = by_set(after.slots)
   var sections = List<Section>()
-  for set, slots in by_set(after.slots) {
+  for set, slots in slots_by_set {
+    invariant every section in sections { not _rest.has(section.set) }
+    invariant every slot in gained {
+      if after.slots.has(slot) {
+        _rest.has(slot.listing.set) or any section in sections { section.set == slot.listing.set }
+      }
+    }
+
     wanted = gained_by_set.get(set) else continue
     still_missing = missing_by_set.get(set) else List<Slot>()
-    sections.push(Section { set, wanted, tally: tally(still_missing, slots) })
+    next = Section { set, wanted, tally: tally(still_missing, slots) }
+    proof order_keeps_tally(
+      next.tally,
+      still_missing,
+      slots,
+      in_set(missing, set),
+      in_set(after.slots, set),
+    )
+    sections.push(next)
   }
 
   Wants { sections, tally: tally(missing, after.slots) }
