@@ -1,5 +1,5 @@
 // Places a collection's copies in a catalog's slots.
-import ./matching { copies_used, filled_count }
+import ./matching { copies_used, filled_count, filled_from_first }
 import ./stamps { Demand, Lot, Slot }
 
 pub type Album {
@@ -149,7 +149,7 @@ proof fn higher_come_first(last: Slot, slots: [Slot], lot_of: [Size?], count: In
   }
 }
 
-proof fn mandatory_come_first(slots: [Slot], lot_of: [Size?], mandatory: Int) {
+pub proof fn mandatory_come_first(slots: [Slot], lot_of: [Size?], mandatory: Int) {
   require lot_of.size == slots.size, 0 <= mandatory <= slots.size
   require every at, slot in slots { slot.is_optional == (at >= mandatory) }
   claim mandatory_filled(slots, lot_of) == filled_count(lot_of[..mandatory])
@@ -244,7 +244,19 @@ pub fn positions_by_stamp(lots: [Lot]) -> Map<Text, List<Size>> {
 pub fn useful_copies(lots: [Lot], slots: [Slot]) -> List<Size> {
   claim result.size == lots.size, every at, lot in lots { result[at] <= lot.quantity }
 
-  matching.useful_copies(matching_problem(lots, slots))
+  // No placement fills more slots from the lots before `end`, whatever `end` is.
+  claim every other: List<Size?> {
+    if is_placement(lots, slots, other) {
+      every end in 0..=lots.size { filled_from_first(other, end) <= result[..end].sum() }
+    }
+  }
+
+  problem = matching_problem(lots, slots)
+  prove every other: List<Size?> {
+    if is_placement(lots, slots, other) { problem.allows(other) }
+  }
+
+  matching.useful_copies(problem)
 }
 
 // Returns the slots that no copy fills, in order of rank.

@@ -3,7 +3,10 @@
 // The sets of copies that can all be placed form a matroid, so it's best to go through the offers
 // from the cheapest up, and to buy each copy that fills one more slot. That's done for the
 // mandatory slots, and then for all of them with the money that's left.
-import ./album { Album, useful_copies }
+part proofs/purchase
+
+import ./album { Album, is_placement, mandatory_filled, useful_copies }
+import ./matching { copies_used, filled_count, filled_from_first }
 import ./money { Amount, Money }
 import ./stamps { Lot, Offer, Slot }
 
@@ -25,6 +28,17 @@ pub type Purchase {
   // It has emptied no slot, and filled one more for each copy.
   claim every at, filler in @before.lot_of { filler is none or @after.lot_of[at] is not none }
   claim @gained == newly_filled(@before, @after), @gained.size == @items.sum(item => item.copies)
+
+  // No other purchase that's allowed fills more mandatory slots, however its copies are placed.
+  claim every rival: List<Item> {
+    every lot_of: List<Size?> {
+      if have_same_offers(rival, @items)
+          and is_allowed(rival, @budget)
+          and is_placement(@before.lots + rival.map(item => item.lot()), @before.slots, lot_of) {
+        mandatory_filled(@before.slots, lot_of) <= mandatory_filled(@before.slots, @after.lot_of)
+      }
+    }
+  }
 
 // No more than a dealer has, and for no more than the budget.
 pub spec fn is_allowed(items: [Item], budget: Amount?) -> Bool {
@@ -51,13 +65,22 @@ pub fn Purchase.new(before: Album, offers: [Offer], budget: Amount?) -> Purchase
   // The sort is stable, so at the same price the earlier row is bought first.
   var items = offers.sorted_by(offer => offer.price).map(offer => Item { offer })
   available = before.lots + items.map(item => item.offer.lot)
-  mandatory = before.slots.filter(slot => not slot.is_optional)
-  buy_up_to(edit items, useful_copies(available, mandatory)[before.lots.size..], budget)
-  buy_up_to(edit items, useful_copies(available, before.slots)[before.lots.size..], budget)
+  owned = before.lots.size
+  mandatory = before.slots.find_where(slot => slot.is_optional) else before.slots.size
+  useful = useful_copies(available, before.slots[..mandatory])
+  buy_up_to(edit items, useful[owned..], budget)
+  most_mandatory = useful[..owned].sum() + copies(items)
+  proof no_rival_fills_more(before, items, useful, mandatory, budget)
+  buy_up_to(edit items, useful_copies(available, before.slots)[owned..], budget)
 
   after = Album(before.lots + items.map(item => item.lot()), before.slots)
   gained = gained_slots(before, after)
-  if gained.size != items.sum(item => item.copies) { panic("each copy that's bought fills a slot") }
+  proof album.mandatory_come_first(before.slots, after.lot_of, mandatory)
+  if gained.size != copies(items)
+      or after.lot_of[..mandatory].count(filler => filler is not none) < most_mandatory {
+    panic("each copy fills the slot that it was bought for")
+  }
+
   Purchase { items, budget, before, after, gained }
 }
 
@@ -66,11 +89,15 @@ fn buy_up_to(edit items: List<Item>, useful: [Size], budget: Amount?) {
   proved require is_allowed(items, budget), useful.size == items.size
   proved require every at, item in items { useful[at] <= item.offer.lot.quantity }
   claim is_allowed(items, budget), have_same_offers(items, old items)
+  claim if old count_of_copies(items) == 0 { is_greedy(items, useful, budget, items.size) }
 
   var spent = cost(items)
   for at in 0..items.size {
     invariant spent.units == cents(items), is_allowed(items, budget)
-    invariant have_same_offers(items, old items)
+    invariant have_same_offers(items, old items), items[at..] == (old items)[at..]
+    invariant if old count_of_copies(items) == 0 {
+      spent.units == cents(items[..at]) and is_greedy(items, useful, budget, at)
+    }
 
     price = items[at].offer.price
     var more = Size(useful[at] - items[at].copies)
@@ -85,6 +112,8 @@ pub fn cost(items: [Item]) -> Money {
 
   items.sum(item => item.offer.price * item.copies)
 }
+
+fn copies(items: [Item]) -> Int { items.sum(item => item.copies) }
 
 // The row that she would add to her inventory.
 pub fn Item.lot(self) -> Lot { Lot { ..@offer.lot, quantity: @copies } }
