@@ -251,12 +251,7 @@ pub fn useful_copies(lots: [Lot], slots: [Slot]) -> List<Size> {
     }
   }
 
-  problem = matching_problem(lots, slots)
-  prove every other: List<Size?> {
-    if is_placement(lots, slots, other) { problem.allows(other) }
-  }
-
-  matching.useful_copies(problem)
+  matching.useful_copies(matching_problem(lots, slots))
 }
 
 // Returns the slots that no copy fills, in order of rank.

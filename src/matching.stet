@@ -128,7 +128,6 @@ pub fn useful_copies(problem: Problem) -> List<Size> {
   for lot, quantity in problem.quantities {
     invariant mirror.is_mirror_of(problem), matching.is_complete(mirror)
     invariant useful.size == lot, useful.sum() == filled_count(matching.lot_of)
-    invariant every done, count in useful { count <= problem.quantities[done] }
     invariant every done in 0..lot {
       matching.has_had_turn(mirror, done, problem.quantities[done])
     }
@@ -160,12 +159,7 @@ fn Problem.mirrored(self) -> Problem {
   for kind, lots in @fitting {
     invariant fitting.size == @quantities.size, lists_kinds(fitting, @fitting, kind)
 
-    for at, lot in lots {
-      invariant fitting.size == @quantities.size, lists_kinds(fitting, @fitting, kind)
-      invariant every done in lots[..at] { fitting[done].has(kind) }
-
-      fitting[lot].push(kind)
-    }
+    for lot in lots { fitting[lot].push(kind) }
   }
 
   var quantities = List.filled(@fitting.size, Size(0))
@@ -198,6 +192,8 @@ fn Matching.add_while_filled(edit self, edit problem: Problem, kind: Size, most:
   for filled in 0..most {
     invariant @is_complete(problem), @has_grown(problem, old self, old problem)
     invariant filled_count(@lot_of) == old filled_count(@lot_of) + filled
+
+    // This is why the kind has had its turn if the loop runs to its end.
     invariant count_of_kind(problem.kind_of, kind) >= filled
 
     problem.kind_of.push(kind)

@@ -94,7 +94,6 @@ fn buy_up_to(edit items: List<Item>, useful: [Size], budget: Amount?) {
   var spent = cost(items)
   for at in 0..items.size {
     invariant spent.units == cents(items), is_allowed(items, budget)
-    invariant have_same_offers(items, old items), items[at..] == (old items)[at..]
     invariant if old count_of_copies(items) == 0 {
       spent.units == cents(items[..at]) and is_greedy(items, useful, budget, at)
     }

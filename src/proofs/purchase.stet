@@ -51,14 +51,10 @@ proof fn no_rival_fills_more(
     spec lots = before.lots + rival.map(item => item.lot())
     album.mandatory_come_first(before.slots, lot_of, mandatory)
     prove every at, lot in lots { copies_used(theirs, at) <= lot.quantity }
-    prove every at, item in rival { copies_used(theirs, owned + at) <= item.copies } by {
-      prove lots[owned + at].quantity == item.copies
-    }
+    prove every at, item in rival { copies_used(theirs, owned + at) <= item.copies }
 
     prove is_placement(available, before.slots[..mandatory], theirs)
-    prove is_rival(ours, useful, owned, rival, theirs)
     cheapest_fill_most(ours, useful, owned, rival, theirs, budget)
-    prove filled_count(theirs) == filled_from_first(theirs, useful.size)
   }
 }
 
@@ -94,7 +90,6 @@ proof fn cheapest_fill_most(
     dearer_part(ours, useful, owned, rival, theirs, at, ours.size)
     prove price * (filled_from_first(theirs, useful.size) - useful[..owned + at].sum())
       < price * (ours[at].copies + 1)
-    prove count_of_copies(ours[..at]) + ours[at].copies <= count_of_copies(ours)
   } else {
     cheaper_part(ours, useful, owned, rival, theirs, ours.size, 99_999_999_999)
   }
