@@ -1,7 +1,8 @@
 # Stamp set want list
 
 Compares your stamp inventory with a catalog of sets, and prints what's missing, set by set. It
-tells varieties apart, counts each copy once, and never changes your files.
+tells varieties apart, counts each copy once, and never changes your files. Given dealers' offers,
+it tells you [what to buy](#what-to-buy).
 
     stet build
     tmp/main example/inventory.csv example/catalog.csv
@@ -29,7 +30,7 @@ Complete sets are left out. The exit code is 0 for a list, 1 for a mistake in a 
 command line or a file that can't be read, and 3 if the list couldn't be written. If a pipe's reader
 goes away, as `head` does, it's 141.
 
-## The two files
+## Your two files
 Both are CSV in UTF-8, separated by commas, semicolons, tabs or bars. The first row has all of the
 headings below, in any order. A column is ignored if its heading begins with "note". Any other
 heading is refused, and so is a column with no heading, unless it's empty. Write each cell out in
@@ -83,9 +84,58 @@ that leaves a choice, the slot that demands more wins (both features, then one, 
 that you're left looking for the stamp that's easier to find. After that, the earlier row of the
 catalog wins, so put your favorite sets first.
 
+## What to buy
+    tmp/main example/inventory.csv example/catalog.csv --offers example/offers.csv --budget 20
+
+```text
+Buy from Adams: 7.50
+  Line  Stamp  Perforation  Watermark    Copies  Each
+  2     GB 2   imperf       Small Crown  1       7.50
+
+Buy from Baker: 2.00
+  Line  Stamp  Perforation  Watermark  Copies  Each
+  5     GB 17  ?            ?          1       2.00
+
+One of each design: gains 1, then missing 0 of 4 mandatory
+  Stamp  Description   Perforation  Watermark
+  GB 17  1d red-brown  any          any
+      What you own of this is counted in: Perforated reds
+
+First issue: gains 1, then missing 0 of 1 mandatory
+  Stamp  Description  Perforation  Watermark
+  GB 2   2d blue      imperf       Small Crown
+
+Worth a look: line 4, GB 48 from Baker at 3.00
+
+Spend 9.50 of 20.00
+In all: gains 2, then missing 1 of 8 mandatory, 1 of 1 optional
+```
+
+This replaces the want list. It has what to buy from each dealer, and then the slots that would come
+off today's want list, with the hints that they have there. "Missing" is after the purchase. An offer
+is "Worth a look" if, as a row of your inventory, it would qualify for one of the three "Check" hints
+on today's want list, whatever its price.
+
+| [Offers](example/offers.csv), read last and by the inventory's rules | |
+|-|-|
+| `dealer` | The dealer's name, which can't be blank. Case doesn't matter. |
+| `stamp`, `perforation`, `watermark` | Just as in the inventory. |
+| `quantity` | How many the dealer has. You may buy any number of them. |
+| `price` | For each copy. It's one to nine digits, and perhaps a full stop or a comma and one or two more, as in `12`, `12.5` or `12,50`. `£5` and `1,250` are refused. |
+
+`--budget` is written like a price, and needs `--offers`. Without it, there's no limit.
+
+The copies that you buy join yours, and all are placed afresh. So you may be sent to buy a cheap
+variety that frees your own copy for another slot. Of the purchases within your budget, you get:
+1. the one that leaves the most mandatory slots filled,
+2. then the most slots in all,
+3. then the cheapest,
+4. then the fewest copies,
+5. then the one that takes more from the earliest row where they differ.
+
 ## What's proved and what's tested
-The proofs cover every inventory and catalog, in runs that finish without crashing. None of them
-rests on a check at run time.
+The proofs cover all files and budgets, in runs that finish without crashing. Only those that say so
+rest on a check at run time.
 
 **The placement,** of the files as they were read. Proved:
 - No copy fills two slots.
@@ -98,7 +148,7 @@ rests on a check at run time.
   empty while a copy that fits it is in a later one in that order. And for any slot, no other
   placement fills more of those that come no later than it does.
 
-**The list,** before it's put into words. Proved:
+**The want list,** before it's put into words. Proved:
 - Each empty slot is on it once, under its set and in the catalog's order, and nothing else is. A
   set appears once if it lacks something, and otherwise not at all.
 - The totals are right, for each set and in all.
@@ -118,22 +168,42 @@ So are putting the list into lines of text, the order of the sets and cutting a 
 of them. On generated files, every line is compared with that of a model that tries every placement,
 apart from spacing and the order of the names in a hint.
 
+**The purchase,** before it's put into words. Proved:
+- It never exceeds the budget or a dealer's stock.
+- No other purchase within them fills more mandatory slots than the number that's worked out. That
+  this one fills so many is checked on every run.
+- The slots that are shown as gained are just those that are empty today, and filled once the copies
+  have joined your inventory. Each is shown once, under its set and in the catalog's order.
+- The totals of what's then missing are right, for each set and in all.
+
+It's also checked on every run that the purchase gains as many slots as it has copies, and empties
+none. If a check failed, the program would crash and print no list.
+
+Rules 2 to 5 of the choice are only tested, and so are the dealers' tables and subtotals, and which
+offers are worth a look. On generated files, every line is compared with that of a model that tries
+every purchase and every placement, apart from spacing and the order of the names in a hint.
+
 **Reading and writing.** Proved:
-- The list isn't printed until each of the two files has been handed whole to its reader, and
+- The list isn't printed until each of the files has been handed whole to its reader, and
   accepted. What's printed is then the list for what they read.
 - A file is accepted only if the CSV library got to its end without an error. There are then as many
-  lots or slots as the rows that were found below the headings.
-- Given two files, it exits with 0 just when the whole list was written. So if a file can't be read
-  or is refused, the exit code isn't 0.
+  lots, slots or offers as the rows that were found below the headings.
+- Given a right command line, it exits with 0 just when the whole list was written. So if a file
+  can't be read or is refused, the exit code isn't 0.
 
 Only tested: finding the separator and the rows, skipping blank ones, what each cell means and which
 spellings are the same, which mistakes are refused, line numbers, and which exit code is which.
-Generated files, in many layouts, have to give exactly one right lot or slot for each row. With a
-wrong row put in anywhere, they have to be refused with its line. With stray quotes in two rows,
-which CSV would read as one, they have to be refused too, and for ditto marks even if the rows have
-the wrong number of cells. Anything in a column with no heading has to be refused with its line.
+Generated files, in many layouts, have to give exactly one right lot, slot or offer for each row.
+With a wrong row put in anywhere, they have to be refused with its line. With stray quotes in two
+rows, which CSV would read as one, they have to be refused too, and for ditto marks even if the rows
+have the wrong number of cells. Anything in a column with no heading has to be refused with its
+line.
 
 That a run finishes without crashing is only tested too, on damaged files and on very large ones.
 
 A catalog of 300,000 slots takes about a second and 400 MB. For any one stamp, time grows with its
 slots times the sum of its slots and inventory rows: 20,000 slots and 10,000 rows took 6 seconds.
+
+With 100,000 offers and as many slots, a few of each per stamp, it takes about a second and 300 MB,
+whatever the budget or quantities. For any one stamp, offers cost time as inventory rows do, but two
+or three times over.

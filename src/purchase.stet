@@ -76,6 +76,8 @@ pub fn Purchase.new(before: Album, offers: [Offer], budget: Amount?) -> Purchase
   after = Album(before.lots + items.map(item => item.lot()), before.slots)
   gained = gained_slots(before, after)
   proof album.mandatory_come_first(before.slots, after.lot_of, mandatory)
+
+  // That the copies really fill as many slots as was counted isn't proved, so it's checked.
   if gained.size != copies(items)
       or after.lot_of[..mandatory].count(filler => filler is not none) < most_mandatory {
     panic("each copy fills the slot that it was bought for")

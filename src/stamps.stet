@@ -7,7 +7,7 @@ pub type Finding = unidentified | identified(Text)
 // What a slot asks of a copy's perforation or watermark.
 pub type Demand = whichever | exactly(Text)
 
-// One line of the inventory: some copies that are all alike.
+// One line of the inventory or the offers: some copies that are all alike.
 pub data Lot {
   stamp: Text,
   perforation: Finding,
@@ -16,8 +16,8 @@ pub data Lot {
   entry: Entry = Entry {},
 }
 
-// Where the inventory has a lot, and those of its varieties that are compared as words. This is
-// only for hints, and doesn't affect which slots it fits.
+// Where its file has a lot, and those of its varieties that are compared as words. None of this
+// affects which slots it fits.
 pub data Entry { line: Size = 0, words: Cells = Cells {} }
 
 // Some of a lot's varieties, as she spelled them.
