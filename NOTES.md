@@ -1,7 +1,9 @@
 # Notes
 
 ## Open questions about the spec
-None.
+- Should an optional slot of the `--favorite` set take a copy that another set's mandatory slot needs?
+  The ticket says that the favorite's slot wins, but SPEC.md and rule 3 say that as many mandatory
+  slots as possible are filled. For now that rule stands, so the mandatory slot gets the copy.
 
 ## Rules that must always hold
 1. One physical copy never fills two slots, even if one of them is optional.
@@ -18,6 +20,8 @@ None.
     them fills more mandatory slots.
 11. Every copy that I'm told to buy fills one more slot.
 12. If I add those copies to my inventory, my want list loses exactly the slots shown, and gains none.
+13. A copy that could just as well go to my favorite set as to another goes to my favorite, both
+    before and after a purchase. No money is steered to it.
 
 ## Other rules
 - Perforation and watermark are judged apart, so a half-identified copy counts for the half that's
@@ -30,7 +34,7 @@ None.
   ditto marks, have joined: its first line has the separators to end a row and its last line those
   to begin one, or, spaces aside, it both begins and ends with a separator or a line break.
 - Only the first mistake that's found is reported. The command line is checked first, and then the
-  inventory, the catalog and the offers are read, in that order.
+  inventory, the catalog and the offers are read, in that order. The favorite is looked for last.
 - A file that isn't UTF-8 counts as one that can't be read, and the message gives its first such line.
 - Set names that differ only in case are one set, whose rows needn't be together. Sets are printed
   in the order that they first appear, and spelled as they first appear, in hints too.
@@ -55,4 +59,5 @@ None.
 - A copy that costs nothing is only bought if it fills a slot. If all that I buy is free, the list
   says `Spend 0.00`.
 - An offer with a quantity of 0 is never "Worth a look". One that I'm told to buy can be.
-- Giving `--offers` or `--budget` twice is a wrong command line.
+- Giving `--offers`, `--budget` or `--favorite` twice is a wrong command line.
+- `no set named` quotes the name as I typed it, spaces and all.
