@@ -60,9 +60,11 @@ pub spec fn has_spare(lots: [Lot], lot_of: [Size?], slot: Slot) -> Bool {
   any at, lot in lots { lot.fits(slot) and copies_used(lot_of, at) < lot.quantity }
 }
 
-// README.md's order: mandatory first, then the slot that demands more, then the earlier row.
+// README.md's order: mandatory first, then the favorite set's, then the slot that demands more,
+// then the earlier row.
 pub spec fn outranks(slot: Slot, other: Slot) -> Bool {
   if slot.is_optional != other.is_optional { return other.is_optional }
+  if slot.is_favorite != other.is_favorite { return slot.is_favorite }
   if demands(slot) != demands(other) { return demands(slot) > demands(other) }
   slot.listing.line < other.listing.line
 }
@@ -166,7 +168,7 @@ const lines_per_tier = 1 << 57  // More than any Size.
 // A slot that demands more goes first, so that what's left to buy is the one that's easier to find.
 fn rank(slot: Slot) -> Int {
   freedom = Int(slot.perforation is :whichever) + Int(slot.watermark is :whichever)
-  tier = if slot.is_optional { 3 + freedom } else { freedom }
+  tier = 6 * Int(slot.is_optional) + 3 * Int(not slot.is_favorite) + freedom
   tier * lines_per_tier + slot.listing.line
 }
 

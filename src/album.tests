@@ -63,6 +63,40 @@ test "an optional slot only gets a copy that the mandatory ones can do without" 
   expect sets_left_short([lot("rare"), lot("common")], slots).is_empty()
 }
 
+fn favorite(slot: Slot) -> Slot { Slot { ..slot, is_favorite: true } }
+
+test "the favorite's slots beat all others, and on each side the usual order decides" {
+  owned = Lot { ..lot("rare"), perforation: :identified("14") }
+  var slots: List<Slot> = [
+    on_line(2, any_variety("Early")),
+    on_line(3, Slot { ..demanding("rare", "Both"), perforation: :exactly("14") }),
+    on_line(4, favorite(any_variety("Favorite, early"))),
+    on_line(5, favorite(any_variety("Favorite, late"))),
+    on_line(6, favorite(demanding("rare", "Favorite, rare"))),
+    on_line(7, any_variety("Late")),
+  ]
+
+  if each(false, true) { slots.reverse() }
+  if each(false, true) { slots = slots.map(optional) }
+  winners: List<Text> = [
+    "Favorite, rare", "Favorite, early", "Favorite, late", "Both", "Early", "Late",
+  ]
+  quantity = each(0..7)
+  expect sets_left_short([Lot { ..owned, quantity }], slots) == winners[quantity..]
+}
+
+test "the favorite's optional slot never costs another set a mandatory one" {
+  slots: List<Slot> = [favorite(optional(demanding("rare", "A"))), any_variety("B")]
+  expect sets_left_short([lot("rare")], slots) == ["A"]
+  expect sets_left_short([lot("rare"), lot("common")], slots).is_empty()
+}
+
+test "the favorite leaves the rare watermark to another set, if the common copy will do" {
+  var lots: List<Lot> = [lot("rare"), lot("common")]
+  if each(false, true) { lots.reverse() }
+  expect sets_left_short(lots, [favorite(any_variety("A")), demanding("rare", "B")]).is_empty()
+}
+
 test "an empty collection or a lot of none fills nothing, and an empty catalog lacks nothing" {
   expect sets_left_short([], [any_variety("A")]) == ["A"]
   expect sets_left_short([lot("common", 0)], [any_variety("A")]) == ["A"]

@@ -38,6 +38,7 @@ pub data Slot {
   perforation: Demand,
   watermark: Demand,
   is_optional: Bool = false,
+  is_favorite: Bool = false,  // Whether its set has first pick of the copies.
   listing: Listing = Listing {},
 }
 
