@@ -1,4 +1,4 @@
-// wantlist INVENTORY CATALOG [--offers OFFERS [--budget AMOUNT]]
+// wantlist INVENTORY CATALOG [--favorite SET] [--offers OFFERS [--budget AMOUNT]]
 import cli
 import io
 import system
@@ -13,6 +13,7 @@ import ./sheets
 data Options {
   inventory: cli.File,  // stamp, perforation, watermark, quantity
   catalog: cli.File,    // set, stamp, description, perforation, watermark, optional
+  favorite: Text?,      // the set that gets first pick of your copies
   offers: cli.File?,    // dealer, stamp, perforation, watermark, quantity, price
   budget: Budget?,      // the most to spend on the offers
 } where budget is none or offers is not none, "--budget needs --offers"
@@ -20,6 +21,7 @@ data Options {
 Options is cli.Cli {
   inventory as "INVENTORY",
   catalog as "CATALOG",
+  favorite as "--favorite SET",
   offers as "--offers OFFERS",
   budget as "--budget AMOUNT"
 }
@@ -87,25 +89,31 @@ fn run(options: Options) {
   // What's printed is the list for just what was read, and it's printed in full.
   claim if succeeds {
     any sheets.read_inventory(_) returned lots {
-      any sheets.read_catalog(_) returned slots {
-        if options.offers is none {
-          io.printed() == report.want_list(Album(lots, slots)).bytes
-        } else {
-          any sheets.read_offers(_) returned offers {
-            io.printed()
-              == report.shopping_list(
-                Purchase(Album(lots, slots), offers, options.budget?.amount)
-              ).bytes
+      any sheets.read_catalog(_) returned listed {
+        sheets.with_favorite(listed, options.favorite) is some(slots)
+          and if options.offers is none {
+            io.printed() == report.want_list(Album(lots, slots)).bytes
+          } else {
+            any sheets.read_offers(_) returned offers {
+              io.printed()
+                == report.shopping_list(
+                  Purchase(Album(lots, slots), offers, options.budget?.amount)
+                ).bytes
+            }
           }
-        }
       }
     }
   }
 
   lots = load(options.inventory, sheets.read_inventory)
-  slots = load(options.catalog, sheets.read_catalog)
-  text = if options.offers is some(file) {
-    offers = load(file, sheets.read_offers)
+  listed = load(options.catalog, sheets.read_catalog)
+  offered = if options.offers is some(file) { some(load(file, sheets.read_offers)) } else { none }
+  slots = sheets.with_favorite(listed, options.favorite) else {
+    name = options.favorite else panic("only a name can fail to match")
+    fail Failure { exit_code: 2, message: "{options.catalog.path()}: no set named \"{name}\"" }
+  }
+
+  text = if offered is some(offers) {
     report.shopping_list(Purchase(Album(lots, slots), offers, options.budget?.amount))
   } else {
     report.want_list(Album(lots, slots))

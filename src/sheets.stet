@@ -70,6 +70,14 @@ fn first_spelling(edit names: Map<Text, Text>, name: Str) -> Text {
   names.get_or_insert(unicode.name_key(name), name)
 }
 
+// Marks the slots of the set that she names, if she names one. Returns none if there's no such set.
+pub fn with_favorite(take slots: List<Slot>, favorite: Text?) -> List<Slot>? {
+  name = favorite else return slots
+  key = unicode.name_key(tidy(name))
+  for edit slot in slots { slot.is_favorite = unicode.name_key(slot.listing.set) == key }
+  if slots.any(slot => slot.is_favorite) { slots } else { none }
+}
+
 type Row { line: Size, columns: [Text], cells: List<Text> }
 
 fn Row.cell(self, column: Str) -> Str {
