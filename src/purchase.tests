@@ -52,7 +52,7 @@ type BudgetCents = Int where 0 <= it <= 12
 data Variety { is_other_stamp: Bool, perforation: Trait, watermark: Trait }
 data Copies { variety: Variety, quantity: Quantity }
 data Priced { copies: Copies, cents: Cents }
-data Listed { variety: Variety, is_optional: Bool }
+data Listed { variety: Variety, is_optional: Bool, is_favorite: Bool }
 
 fn Trait.finding(self) -> Finding {
   if self == :blank { :unidentified } else { :identified(@name) }
@@ -78,6 +78,7 @@ fn Listed.slot(self, stamps: Size, line: Size) -> Slot {
     perforation: @variety.perforation.demand(),
     watermark: @variety.watermark.demand(),
     is_optional: @is_optional,
+    is_favorite: @is_favorite,
     listing: Listing { line },
   }
 }

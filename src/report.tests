@@ -83,13 +83,15 @@ fn every_way(edit owned: List<Owned>, listed: [Listed], at: Int) -> Set<List<Int
   ways
 }
 
-// The best way has the most mandatory slots, then the most in all, and then wins the tie-breaks.
-fn best_way(take owned: List<Owned>, listed: [Listed]) -> List<Int> {
+// The best way has the most mandatory slots, then the most in all, then the most of the favorite's,
+// and then wins the tie-breaks.
+fn best_way(take owned: List<Owned>, listed: [Listed], favorite: SetName?) -> List<Int> {
   ways = every_way(edit owned, listed, 0).keys()
   ways.min_by(
     way => (
       -way.count(at => not listed[at].is_optional),
       -way.size,
+      -way.count(at => listed[at].set == favorite),
       way.map(at => precedence(listed[at], at)).sorted(),
     )
   ) else panic("one way is to fill nothing")
@@ -223,7 +225,13 @@ fn plain(line: Str) -> Text {
   "{counted_in}{sets.split_text("; ").list().sorted().join("; ")}"
 }
 
-fn album_of(owned: [Owned], listed: [Listed]) -> Album {
+// Each case is tried without a favorite, and with one. It's the set of a row in the middle, so that
+// other sets may come before and after it.
+fn each_favorite(listed: [Listed]) -> SetName? {
+  if each(false, true) { listed[listed.size / 2].set } else { none }
+}
+
+fn album_of(owned: [Owned], listed: [Listed], favorite: SetName?) -> Album {
   var inventory = "stamp,perforation,watermark,quantity\n"
   for lot in owned {
     inventory.add("{lot.stamp()},{lot.perforation()},{lot.watermark()},{lot.quantity}\n")
@@ -235,14 +243,17 @@ fn album_of(owned: [Owned], listed: [Listed]) -> Album {
     catalog.add("{slot.set_cell()},{slot.variety.cells("").join(",")},{optional},#{at}\n")
   }
 
-  Album(sheets.read_inventory(inventory), sheets.read_catalog(catalog))
+  slots = sheets.with_favorite(sheets.read_catalog(catalog), favorite.map(set => "{set.name}"))
+    else panic("the favorite has a row")
+  Album(sheets.read_inventory(inventory), slots)
 }
 
 fn expect_model(take owned: List<Owned>, listed: List<Listed>) {
-  printed = want_list(album_of(owned, listed)).lines().map(plain)
+  favorite = each_favorite(listed)
+  printed = want_list(album_of(owned, listed, favorite)).lines().map(plain)
 
   // The rules settle which slots are filled, but not always by which copy, and a hint shows that.
-  filled = best_way(owned, listed)
+  filled = best_way(owned, listed, favorite)
   allowed = sources(edit owned, listed, filled)
     .map(source => Model { owned, listed, filled, source }.lines())
   expect printed == (allowed.first_where(lines => lines == printed) else allowed[0])
@@ -348,7 +359,8 @@ fn best_basket(owned: [Owned], listed: [Listed], offered: [Offered], budget: Int
   affordable = every_basket(offered)
     .filter(basket => not (budget is some(limit) and basket.cents(basket.rows()) > limit))
   affordable.min_by(basket => {
-    filled = best_way(owned + basket.lots(), listed)
+    // It has no say in the choice.
+    filled = best_way(owned + basket.lots(), listed, favorite: none)
     (
       -filled.count(at => not listed[at].is_optional),
       -filled.size,
@@ -401,8 +413,8 @@ fn Basket.look_lines(self, today: Model) -> List<Text> {
   if lines.is_empty() { lines } else { lines + [""] }
 }
 
-fn Basket.lines(self, today: Model, budget: Int?) -> List<Text> {
-  after = Model { ..today, filled: best_way(today.owned + @lots(), today.listed) }
+fn Basket.lines(self, today: Model, budget: Int?, favorite: SetName?) -> List<Text> {
+  after = Model { ..today, filled: best_way(today.owned + @lots(), today.listed, favorite) }
   gained = after.filled.filter(at => not today.filled.has(at))
   expect today.filled.all(at => after.filled.has(at))
   expect gained.size == @copies.sum(count => Int(count))
@@ -438,14 +450,15 @@ fn expect_shopping_model(
     offers.add("{lot.stamp()},{lot.perforation()},{lot.watermark()},{lot.quantity}\n")
   }
 
-  album = album_of(owned, listed)
+  favorite = each_favorite(listed)
+  album = album_of(owned, listed, favorite)
   amount = budget.map(cents => Amount(Money.units(cents)))
   printed = shopping_list(Purchase(album, sheets.read_offers(offers), amount)).lines().map(plain)
 
   basket = best_basket(owned, listed, offered, budget)
-  filled = best_way(owned, listed)
+  filled = best_way(owned, listed, favorite)
   allowed = sources(edit owned, listed, filled)
-    .map(source => basket.lines(Model { owned, listed, filled, source }, budget))
+    .map(source => basket.lines(Model { owned, listed, filled, source }, budget, favorite))
   expect printed == (allowed.first_where(lines => lines == printed) else allowed[0])
 }
 
