@@ -27,6 +27,15 @@ pub type Album {
     }
   }
 
+  // Her favorite set never goes without a copy that it could just as well have had. To fill more of
+  // its slots, another placement has to fill fewer mandatory ones.
+  claim every other: List<Size?> {
+    if is_placement(@lots, @slots, other) {
+      favorite_filled(@slots, other) <= favorite_filled(@slots, @lot_of)
+        or mandatory_filled(@slots, other) < mandatory_filled(@slots, @lot_of)
+    }
+  }
+
   // She's never sent to buy a stamp that she has to spare.
   claim every at, slot in @slots {
     if @lot_of[at] is none { not has_spare(@lots, @lot_of, slot) }
@@ -54,6 +63,10 @@ pub spec fn is_placement(lots: [Lot], slots: [Slot], lot_of: [Size?]) -> Bool {
 pub spec fn mandatory_filled(slots: [Slot], lot_of: [Size?]) -> Int {
   range_list(0, slots.size)
     .count(at => not slots[at].is_optional and lot_of.get(at) is some(some(_)))
+}
+
+pub spec fn favorite_filled(slots: [Slot], lot_of: [Size?]) -> Int {
+  range_list(0, slots.size).count(at => slots[at].is_favorite and lot_of.get(at) is some(some(_)))
 }
 
 pub spec fn has_spare(lots: [Lot], lot_of: [Size?], slot: Slot) -> Bool {
@@ -136,7 +149,57 @@ pub fn Album.new(take lots: List<Lot>, take slots: List<Slot>) -> Album {
     }
   }
 
+  // The favorite's slots come first among the mandatory ones, and again among the optional ones.
+  spec first_end =
+    slots.find_where(slot => slot.is_optional or not slot.is_favorite) else slots.size
+  spec second_end =
+    slots.find_where(slot => slot.is_optional and not slot.is_favorite) else slots.size
+  prove first_end <= mandatory <= second_end
+  prove every at, slot in slots {
+    slot.is_favorite == (at < first_end or mandatory <= at < second_end)
+  }
+
+  prove every other: List<Size?> {
+    if is_placement(lots, slots, other) {
+      favorite_filled(slots, other) <= favorite_filled(slots, lot_of)
+        or mandatory_filled(slots, other) < mandatory_filled(slots, lot_of)
+    }
+  } by {
+    prove problem.allows(other)
+    prove filled_count(other[..first_end]) <= filled_count(lot_of[..first_end])
+    prove filled_count(other[..second_end]) <= filled_count(lot_of[..second_end])
+    mandatory_come_first(slots, other, mandatory)
+    mandatory_come_first(slots, lot_of, mandatory)
+    favorites_come_first(slots, other, first_end, mandatory, second_end)
+    favorites_come_first(slots, lot_of, first_end, mandatory, second_end)
+  }
+
   Album { lots, slots, lot_of }
+}
+
+proof fn favorites_come_first(
+  slots: [Slot],
+  lot_of: [Size?],
+  first_end: Int,
+  mandatory: Int,
+  second_end: Int,
+) {
+  require lot_of.size == slots.size, 0 <= first_end <= mandatory <= second_end <= slots.size
+  require every at, slot in slots {
+    slot.is_favorite == (at < first_end or mandatory <= at < second_end)
+  }
+
+  claim favorite_filled(slots, lot_of)
+    == filled_count(lot_of[..first_end])
+      + filled_count(lot_of[..second_end])
+      - filled_count(lot_of[..mandatory])
+
+  prove every end in 0..=slots.size {
+    range_list(0, end).count(at => slots[at].is_favorite and lot_of.get(at) is some(some(_)))
+      == filled_count(lot_of[..min(end, first_end)])
+        + filled_count(lot_of[..min(end, second_end)])
+        - filled_count(lot_of[..min(end, mandatory)])
+  }
 }
 
 proof fn higher_come_first(last: Slot, slots: [Slot], lot_of: [Size?], count: Int) {

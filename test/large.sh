@@ -2,8 +2,10 @@
 # Runs the built program on far more stamps than a collector has, and checks the list.
 set -eu
 
+# Takes the totals and the number of stamps that are expected, and then perhaps a favorite.
 expect_total() {
-  timeout 30 "$PROGRAM" mine.csv sets.csv > out || { echo "failed, or took over 30 s"; exit 1; }
+  timeout 30 "$PROGRAM" mine.csv sets.csv ${3:+--favorite "$3"} > out \
+    || { echo "failed, or took over 30 s"; exit 1; }
   total=$(tail -n 1 out)
   [ "$total" = "In all: missing $1" ] || { echo "expected $1, but got: $total"; exit 1; }
   rows=$(grep -c '^  GB ' out || true)
@@ -38,6 +40,11 @@ awk 'BEGIN {
   }
 }' > expected
 cmp expected listed
+
+# A favorite wins its five rare copies from the earlier rows, and no other set is touched.
+expect_total '50000 of 200000 mandatory, 100000 of 100000 optional' 150000 'special 9999'
+[ "$(grep '^Basic' out)" = 'Basic 9999: missing 5 of 10 mandatory' ]
+grep -qx 'Special 9999: missing 0 of 10 mandatory, 10 of 10 optional' out
 
 # The same catalog, with a slip in every row of the inventory. Each gets its hints, and the rows with
 # a misspelled watermark still fill the slots that demand only a perforation.
@@ -75,6 +82,12 @@ start_files
 { repeat 3000 'GB 1,14,Star,1'; repeat 3000 'GB 1,16,Star,1'; } >> mine.csv
 { repeat 3000 'A,GB 1,,,Star,'; repeat 3000 'B,GB 1,,14,,'; } >> sets.csv
 expect_total '0 of 6000 mandatory' 0
+
+# A favorite that accepts any variety picks first, and then has to swap every copy that it took.
+start_files
+{ repeat 3000 'GB 1,14,Star,1'; repeat 3000 'GB 1,16,Star,1'; } >> mine.csv
+{ repeat 3000 'A,GB 1,,14,,'; repeat 3000 'B,GB 1,,,,'; } >> sets.csv
+expect_total '0 of 6000 mandatory' 0 B
 
 # Whatever two sets demand, and whichever copies come first, the time stays far below the limit.
 # There are enough copies for both sets, but only if the first leaves the second those that it needs.

@@ -48,6 +48,15 @@ expect_ending 'Spend 62750.00 of 999999999.99' \
 expect_ending 'Spend 25002.49 of 25002.49' \
   'gains 10249, then missing 40000 of 75000 mandatory, 24751 of 25000 optional' --budget 25002.49
 
+# A favorite changes which set has her own copies, and so which one gains, but not what's bought.
+grep '^  [0-9]' out > bought
+expect_ending 'Spend 25002.49 of 25002.49' \
+  'gains 10249, then missing 40000 of 75000 mandatory, 24751 of 25000 optional' --budget 25002.49 \
+  --favorite watermarks
+grep '^  [0-9]' out | cmp bought -
+[ "$(grep -c '^Watermarks: ' out)" = 0 ]
+[ "$(grep -c 'counted in: Watermarks$' out)" = 10249 ]
+
 # One design, with 3,000 offers that could each fill all of 6,000 slots. The cheapest is the last.
 start_files
 awk 'BEGIN {
