@@ -165,11 +165,9 @@ pub fn Album.new(take lots: List<Lot>, take slots: List<Slot>) -> Album {
         or mandatory_filled(slots, other) < mandatory_filled(slots, lot_of)
     }
   } by {
-    prove problem.allows(other)
+    // The matching's claim, as far as the end of each of those two runs.
     prove filled_count(other[..first_end]) <= filled_count(lot_of[..first_end])
-    prove filled_count(other[..second_end]) <= filled_count(lot_of[..second_end])
-    mandatory_come_first(slots, other, mandatory)
-    mandatory_come_first(slots, lot_of, mandatory)
+      and filled_count(other[..second_end]) <= filled_count(lot_of[..second_end])
     favorites_come_first(slots, other, first_end, mandatory, second_end)
     favorites_come_first(slots, lot_of, first_end, mandatory, second_end)
   }
