@@ -82,7 +82,37 @@ Each hint quotes only the earliest such row that has a quantity above 0.
 As many mandatory slots as possible are filled, and then as many optional ones as possible. Where
 that leaves a choice, the slot that demands more wins (both features, then one, then neither), so
 that you're left looking for the stamp that's easier to find. After that, the earlier row of the
-catalog wins, so put your favorite sets first.
+catalog wins.
+
+## Giving one set first pick
+    tmp/main example/inventory.csv example/catalog.csv --favorite "One of each design"
+
+```text
+Perforated reds: missing 2 of 3 mandatory, 1 of 1 optional
+  Stamp  Description   Perforation  Watermark
+  GB 17  1d red-brown  16           Small Crown
+      What you own of this is counted in: One of each design
+  GB 48  ½d rose-red   14           Half Penny
+      Check before buying: a copy that you haven't fully identified could be this.
+  GB 43  1d rose-red   14           Large Crown inverted  (optional)
+
+First issue: missing 1 of 1 mandatory
+  Stamp  Description  Perforation  Watermark
+  GB 2   2d blue      imperf       Small Crown
+
+In all: missing 3 of 8 mandatory, 1 of 1 optional
+```
+
+"One of each design" now has your GB 17, and is complete. Where there's a choice, the favorite's slot
+wins over another set's, even one that demands more or comes earlier. Among its own slots, and among
+all the others, the order above decides. Just as many mandatory slots are filled as without the
+option, so the favorite's optional slot never takes a copy that another set's mandatory slot needs.
+
+Letter case and extra spaces in the name don't matter. If no catalog row has that set, you get
+`no set named "…"` and exit code 2, once every file has been accepted.
+
+With `--offers`, the favorite has first pick both on today's want list and after the purchase. It
+doesn't change what you're told to buy.
 
 ## What to buy
     tmp/main example/inventory.csv example/catalog.csv --offers example/offers.csv --budget 20
@@ -144,9 +174,14 @@ rest on a check at run time.
 - No other placement fills more mandatory slots, or more slots in all.
 - No slot is left empty while a copy that fits it is spare, or is in a slot that a spare copy would
   fill.
-- Slots win in the order above: mandatory, then more demands, then the earlier row. No slot is left
-  empty while a copy that fits it is in a later one in that order. And for any slot, no other
-  placement fills more of those that come no later than it does.
+- Slots win in the order above: mandatory, then the favorite's, then more demands, then the earlier
+  row. No slot is left empty while a copy that fits it is in a later one in that order. And for any
+  slot, no other placement fills more of those that come no later than it does.
+- No other placement fills more of the favorite's slots, unless it fills fewer mandatory slots.
+- With `--favorite`, its slots are just those whose set matches the name, and if there are none the
+  exit code isn't 0.
+
+Which names match is only tested, and so is that no set is favored without the option.
 
 **The want list,** before it's put into words. Proved:
 - Each empty slot is on it once, under its set and in the catalog's order, and nothing else is. A
@@ -179,9 +214,10 @@ apart from spacing and the order of the names in a hint.
 It's also checked on every run that the purchase gains as many slots as it has copies, and empties
 none. If a check failed, the program would crash and print no list.
 
-Rules 2 to 5 of the choice are only tested, and so are the dealers' tables and subtotals, and which
-offers are worth a look. On generated files, every line is compared with that of a model that tries
-every purchase and every placement, apart from spacing and the order of the names in a hint.
+Rules 2 to 5 of the choice are only tested, and so are the dealers' tables and subtotals, which
+offers are worth a look, and that a favorite doesn't change what's bought. On generated files, with
+and without a favorite, every line is compared with that of a model that tries every purchase and
+every placement, apart from spacing and the order of the names in a hint.
 
 **Reading and writing.** Proved:
 - The list isn't printed until each of the files has been handed whole to its reader, and
@@ -203,6 +239,8 @@ That a run finishes without crashing is only tested too, on damaged files and on
 
 A catalog of 300,000 slots takes about a second and 400 MB. For any one stamp, time grows with its
 slots times the sum of its slots and inventory rows: 20,000 slots and 10,000 rows took 6 seconds.
+A favorite adds next to nothing, unless thousands of its slots are for one stamp and have to swap
+copies with another set's. With 10,000 of those, a run took 0.25 seconds in place of 0.06.
 
 With 100,000 offers and as many slots, a few of each per stamp, it takes about a second and 300 MB,
 whatever the budget or quantities. For any one stamp, offers cost time as inventory rows do, but two
