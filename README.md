@@ -164,79 +164,80 @@ variety that frees your own copy for another slot. Of the purchases within your 
 5. then the one that takes more from the earliest row where they differ.
 
 ## What's proved and what's tested
-The proofs cover all files and budgets, in runs that finish without crashing. Only those that say so
-rest on a check at run time.
+The proofs hold for all files and budgets. They're about the steps in the middle: placing your
+copies, working out the list and choosing a purchase. Three things around those are only tested:
+- **Understanding what you wrote:** the command line and its budget, the rows and their line numbers,
+  what each cell means, which spellings and names are the same, and what counts as unidentified.
+- **Putting the answer into words:** every printed line, the order of the sets, and cutting a hint
+  down to three of them.
+- **Finishing without a crash.**
 
-**The placement,** of the files as they were read. Proved:
+**The placement.** Proved:
 - No copy fills two slots.
 - A copy only fills a slot for its own stamp and variety, and a perforation or watermark that's
   unidentified never meets a demand for a specific one.
 - No other placement fills more mandatory slots, or more slots in all.
 - No slot is left empty while a copy that fits it is spare, or is in a slot that a spare copy would
   fill.
-- Slots win in the order above: mandatory, then the favorite's, then more demands, then the earlier
-  row. No slot is left empty while a copy that fits it is in a later one in that order. And for any
-  slot, no other placement fills more of those that come no later than it does.
+- Slots win in this order: mandatory, then the favorite's, then more demands, then the earlier row.
+  A slot is only left empty if filling it would cost one that comes before it.
 - No other placement fills more of the favorite's slots, unless it fills fewer mandatory slots.
-- With `--favorite`, its slots are just those whose set matches the name, and if there are none the
-  exit code isn't 0.
+- `--favorite` favors just the slots whose set matches the name. If there are none, the exit code
+  isn't 0.
 
-Which names match is only tested, and so is that no set is favored without the option.
+That no set is favored without the option is only tested.
 
-**The want list,** before it's put into words. Proved:
+**The want list.** Proved:
 - Each empty slot is on it once, under its set and in the catalog's order, and nothing else is. A
   set appears once if it lacks something, and otherwise not at all.
 - The totals are right, for each set and in all.
-- The sets that are found for "What you own of this is counted in" are just those that hold a copy
-  which fits the missing slot.
-- A copy is found for "Check before buying" just when you own one that doesn't fit, and could once
-  it's identified.
-- The row that's found for "Check the name" is the earliest that has copies, is in no catalog row
-  and nearly has the missing stamp's name. If there is such a row, it's found.
-- The row that's found for "Check the spelling" is for this stamp, has copies, and is the earliest
-  that qualifies. If a row qualifies, one is found.
-- Those two hints are looked for in the finished placement, so all of the above holds whatever they
-  find.
+- "What you own of this is counted in" finds just the sets that hold a copy which fits the slot.
+- "Check before buying" finds a copy just when you own one that doesn't fit, but could once it's
+  identified.
+- "Check the name" finds the earliest row that has copies, is in no catalog row and nearly has the
+  missing stamp's name, if there is one.
+- "Check the spelling" finds the earliest row that qualifies, if there is one. It's always for this
+  stamp, and has copies.
+- Looking for hints doesn't change the placement.
 
 Which names are nearly the same, and which rows qualify for "Check the spelling", are only tested.
-So are putting the list into lines of text, the order of the sets and cutting a hint down to three
-of them. On generated files, every line is compared with that of a model that tries every placement,
-apart from spacing and the order of the names in a hint.
 
-**The purchase,** before it's put into words. Proved:
+**The purchase.** Proved:
 - It never exceeds the budget or a dealer's stock.
-- No other purchase within them fills more mandatory slots than the number that's worked out. That
-  this one fills so many is checked on every run.
-- The slots that are shown as gained are just those that are empty today, and filled once the copies
-  have joined your inventory. Each is shown once, under its set and in the catalog's order.
+- The gains are just the slots that are empty today, and filled once the copies have joined your
+  inventory. Each is listed once, under its set and in the catalog's order.
 - The totals of what's then missing are right, for each set and in all.
 
-It's also checked on every run that the purchase gains as many slots as it has copies, and empties
-none. If a check failed, the program would crash and print no list.
+Checked on every run, which would crash and print no list if a check failed:
+- No other purchase within the budget and the stock fills more mandatory slots. It's proved that none
+  can beat a number that the program works out, and checked that this one reaches it.
+- The purchase gains as many slots as it has copies, and empties none.
 
-Rules 2 to 5 of the choice are only tested, and so are the dealers' tables and subtotals, which
-offers are worth a look, and that a favorite doesn't change what's bought. On generated files, with
-and without a favorite, every line is compared with that of a model that tries every purchase and
-every placement, apart from spacing and the order of the names in a hint.
+Rules 2 to 5 of the choice are only tested. So are the dealers' tables and subtotals, which offers
+are worth a look, and that a favorite doesn't change what's bought.
 
 **Reading and writing.** Proved:
-- The list isn't printed until each of the files has been handed whole to its reader, and
-  accepted. What's printed is then the list for what they read.
-- A file is accepted only if the CSV library got to its end without an error. There are then as many
-  lots, slots or offers as the rows that were found below the headings.
-- Given a right command line, it exits with 0 just when the whole list was written. So if a file
-  can't be read or is refused, the exit code isn't 0.
+- No list is printed until every file has been read in and accepted. The list is then made from what
+  was found in them.
+- A file is refused if an error turns up in its CSV below the headings. If it's accepted, it gives
+  as many entries as the rows that were found there.
+- Given a right command line, it exits with 0 only if the whole list was written. So if a file can't
+  be read or is refused, the exit code isn't 0.
 
-Only tested: finding the separator and the rows, skipping blank ones, what each cell means and which
-spellings are the same, which mistakes are refused, line numbers, and which exit code is which.
-Generated files, in many layouts, have to give exactly one right lot, slot or offer for each row.
-With a wrong row put in anywhere, they have to be refused with its line. With stray quotes in two
-rows, which CSV would read as one, they have to be refused too, and for ditto marks even if the rows
-have the wrong number of cells. Anything in a column with no heading has to be refused with its
-line.
+It's only tested that every row is found, that good files are accepted and give exit code 0, which
+mistakes are refused, and which other exit code you get. One gap is known: two stray quotes can hide
+the rows between them, if one of their rows also lacks a cell. See [REVIEWS.md](REVIEWS.md).
 
-That a run finishes without crashing is only tested too, on damaged files and on very large ones.
+**The tests** use generated files, as well as damaged and very large ones:
+- Want lists and purchases, with and without a favorite, are compared with those of a model that
+  tries every placement and every purchase. Every line has to agree, apart from spacing and the order
+  of the names in a hint.
+- In many layouts, each row has to be read once, and correctly.
+- A wrong row, or anything in a column with no heading, has to be refused with its line.
+- Stray quotes in two rows, which CSV would read as one, have to be refused. If both are ditto marks,
+  that's also tested in rows with the wrong number of cells.
 
+## Speed
 A catalog of 300,000 slots takes about a second and 400 MB. For any one stamp, time grows with its
 slots times the sum of its slots and inventory rows: 20,000 slots and 10,000 rows took 6 seconds.
 A favorite adds next to nothing, unless thousands of its slots are for one stamp and have to swap
