@@ -180,7 +180,8 @@ copies, working out the list and choosing a purchase. Three things around those 
 - No slot is left empty while a copy that fits it is spare, or is in a slot that a spare copy would
   fill.
 - Slots win in this order: mandatory, then the favorite's, then more demands, then the earlier row.
-  A slot is only left empty if filling it would cost one that comes before it.
+  A slot that you have a copy for is only left empty if filling it would cost one that comes before
+  it in that order.
 - No other placement fills more of the favorite's slots, unless it fills fewer mandatory slots.
 - `--favorite` favors just the slots whose set matches the name. If there are none, the exit code
   isn't 0.
