@@ -71,3 +71,60 @@ README.md or NOTES.md names each of these gaps. I tried them, and they could hur
 5. **Should a real note of two lines ever be refused?** In the inventory's last column, a properly
    quoted `Bought 2019`, with `used, thin, creased, toned, no gum` on its second line, is refused as
    joined rows. The message does say how to get past it.
+
+## 2027-01-06, of commit 962a20e
+A second look at the same code, where the review above didn't look. One new bug, on very unusual
+input. The three bugs and five questions above are still open.
+
+### What I tried
+- 20,000 random cases, comparing the printed text and its spacing with a model of my own: the "Check"
+  hints, line numbers, dealers' tables, subtotals and "Worth a look". Of "What you own of this", I
+  only compared whether it's there. The files had every separator, shuffled columns, blank rows and
+  notes of two lines. All agreed. I then damaged one file of each case, and nothing crashed.
+- About 40 odd command lines, 90 more pairs of spellings, and stray quotes in the headings.
+- An input or output pipe that stalls for two minutes, a non-blocking output, signals during a run,
+  and an inventory that's replaced or rewritten during one. None gave a wrong list.
+- A million blank rows, 16,384 columns, a description of 32,500 characters, 100,000 dealers at the
+  highest price, and 10,000 slots and offers for varieties of one stamp. Each took under 3 s.
+
+### Bugs
+**1. A stray quote in the headings, and a ditto mark in the last row, hide every row of the file.**
+Unlike bug 1 above, no row lacks a cell. The catalog has US 3, US 4 and US 5, as mandatory slots for
+any variety, and the inventory is:
+
+    stamp,quantity,perforation,watermark,"notes
+    US 3,1,14,Star,mint
+    US 4,1,14,Star,mint
+    US 5,1,",,
+
+- Right: exit code 1 and a mistake on line 1, as when the ditto mark is in the notes column. NOTES.md's
+  rule 6 says that I never get a list from half-read files, and README.md that stray quotes in two
+  rows have to be refused.
+- Seen: exit code 0, no warning, and `missing 3 of 3 mandatory`, though lines 2 and 3 are faultless.
+
+Offers like that give `Nothing to buy.`, and this catalog gives `The catalog has no slots.`:
+
+    set,stamp,description,perforation,watermark,optional,"notes
+    A,US 3,1c blue,,,,
+    A,US 4,2c red,,,,
+    A,US 5,",,,,
+
+I only saw it with the ditto mark in the last row, and blank cells after it. README.md's "One gap is
+known" doesn't cover it.
+
+### For the owner to decide
+Each of these could be wanted as it is, but could hurt.
+
+1. **Should a slip in the catalog get a hint?** A slot that demands the perforation `any perf`,
+   `14 or 15` or `14 comb` is missing, with no hint, though you own the stamp in `14`. A dealer's `14`
+   isn't bought or "Worth a look". Nor does a slot for `gb 1` get a hint, though you have a spare
+   `GB 1`, if another catalog row spells it `GB 1`.
+2. **Should a bare number in the notes, just after the price, be refused?** With the headings
+   `dealer,stamp,perforation,watermark,quantity,price,notes`, the hand-typed row `Adams,S,,,1,12,50`
+   has the price 12 and the note `50`. It's bought with `--budget 12`. That's valid CSV, but README.md
+   shows `12,50` as a price, and doesn't say to quote it. With a final comma, the row is refused.
+3. **Should a comma before two digits always be a decimal comma in a gauge?** A compound perforation
+   written `11,10` fills a slot for `11.1`, and leaves one for `11 x 10` missing, with no hint.
+4. **Should Turkish capitals count as letter case?** They don't. `Kızılay` and `KIZILAY` are two sets,
+   so `--favorite` favors only one of them, without a warning. `--favorite izmir` doesn't find
+   `İzmir`, and the watermark `Ay Yıldız` isn't `AY YILDIZ`, though that does get a hint.
