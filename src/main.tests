@@ -300,6 +300,20 @@ test "a mistake in either file stops the list" with scenarios {
   })
 }
 
+test "a ditto mark isn't taken for a stamp or a set" with scenarios {
+  expect_refusal(
+    "{inventory_headings}US 3,14,,1\n\"\"\"\",12,,1\n",
+    "{catalog_headings}A,US 3,1c blue,14,,\nA,US 3,1c blue,12,,\n",
+    "mine.csv, line 3: the stamp \"\"\" should be written out in full",
+  )
+
+  expect_refusal(
+    "{inventory_headings}US 3,,,1\n",
+    "{catalog_headings}A,US 3,1c blue,,,\nA,US 4,\u{3003},,,\n\u{3003},US 5,3c green,,,\n",
+    "sets.csv, line 4: the set \"\u{3003}\" should be written out in full",
+  )
+}
+
 test "a column with no heading is refused at the first row that has something in it"
     with scenarios {
   advice = "move it to a column that has one"
@@ -636,6 +650,15 @@ test "a mistake in the offers stops the list, even in a row that's of no use" wi
   with_offers("", "A,GB 1,1d black,,,", "Adams,GB 1,,,1,5\nAdams,FR 9,,,1,\"1,250\"", () => {
     problem =
       "the price \"1,250\" should be 1 to 9 digits and at most 2 decimals, such as 12 or 12.50"
+    expect run_command(shop)
+      == CommandResult { exit_code: 1, stderr: "wantlist: offers.csv, line 3: {problem}\n" }
+  })
+}
+
+test "a ditto mark isn't taken for a dealer, even one who has no copies" with scenarios {
+  listed = "A,US 3,1c blue,,,\nA,US 4,2c red,,,\nA,US 5,3c green,,,\n"
+  with_offers("", listed, "Adams,US 3,,,1,1\n\"-\"\"-\",US 4,,,0,1\n", () => {
+    problem = "the dealer \"-\"-\" should be written out in full"
     expect run_command(shop)
       == CommandResult { exit_code: 1, stderr: "wantlist: offers.csv, line 3: {problem}\n" }
   })
