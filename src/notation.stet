@@ -74,7 +74,7 @@ fn has_doubt(words: Str) -> Bool {
 }
 
 // A dash could mean "none" as well as "not checked", and a ditto mark could mean anything.
-fn is_only_marks(words: Str) -> Bool {
+pub fn is_only_marks(words: Str) -> Bool {
   not words.is_empty() and words.chars.all(c => {
     kind = unicode.category(c)
     c == ' ' or kind.label.starts_with("P") or kind is :math_symbol | :modifier_symbol

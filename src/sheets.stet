@@ -25,12 +25,20 @@ pub fn read_inventory(text: Str) -> List<Lot> {
     any read_rows(_, _) returned rows { result.size == rows.size }
   }
 
+  claim if succeeds {
+    every lot in result { is_name(lot.stamp) }
+  }
+
   read_rows(text, inventory_columns).map(row => row.lot())
 }
 
 pub fn read_catalog(text: Str) -> List<Slot> {
   claim if succeeds {
     any read_rows(_, _) returned rows { result.size == rows.size }
+  }
+
+  claim if succeeds {
+    every slot in result { is_name(slot.stamp) and is_name(slot.listing.set) }
   }
 
   var set_names = Map<Text, Text>()
@@ -54,6 +62,10 @@ pub fn read_offers(text: Str) -> List<Offer> {
     any read_rows(_, _) returned rows { result.size == rows.size }
   }
 
+  claim if succeeds {
+    every offer in result { is_name(offer.lot.stamp) and is_name(offer.dealer) }
+  }
+
   var dealers = Map<Text, Text>()
   read_rows(text, offer_columns).map(row => Offer {
     dealer: first_spelling(edit dealers, row.required("dealer")),
@@ -63,6 +75,9 @@ pub fn read_offers(text: Str) -> List<Offer> {
     watermark: row.cell("watermark"),
   })
 }
+
+// Whether it can stand for a stamp, a set or a dealer, as a blank or a ditto mark can't.
+spec fn is_name(text: Str) -> Bool { not text.is_empty() and not notation.is_only_marks(text) }
 
 // Names that differ only in case are one set or dealer, so all of its rows get the first one's
 // name.

@@ -462,6 +462,52 @@ test "a wrong row anywhere in drawn offers is refused, with its line" (
   expect offers_mistake(sheet.saved()).cut(':').0 == "{line}"
 }
 
+// A column that names something, in one of the three files.
+table NameColumn | heading: Str | position: Int {
+  owned_stamp    | "stamp"      | 0
+  set            | "set"        | 0
+  listed_stamp   | "stamp"      | 1
+  dealer         | "dealer"     | 0
+  offered_stamp  | "stamp"      | 1
+}
+
+// Reads a file whose line 3 has this name in the column, and this remark as its note or
+// description.
+fn NameColumn.verdict(self, layout: Layout, name: Str, remark: Str) -> Text {
+  (start, cells) = match self {
+    :owned_stamp => (inventory_sheet(layout, :no_gap), "GB 1|||0|REMARK")
+    :set | :listed_stamp => (catalog_sheet(layout, :no_gap), "A|GB 1|REMARK|||")
+    :dealer | :offered_stamp => (offers_sheet(layout, :no_gap), "Adams|GB 1|||0|REMARK|1")
+  }
+
+  var sheet = start, row = cells.split('|').map(cell => cell.replace("REMARK", remark))
+  _ = sheet.add_row(:no_gap, row)
+  row[@position] = name
+  _ = sheet.add_row(:no_gap, row)
+  match self {
+    :owned_stamp => inventory_mistake(sheet.saved())
+    :set | :listed_stamp => catalog_mistake(sheet.saved())
+    :dealer | :offered_stamp => offers_mistake(sheet.saved())
+  }
+}
+
+test "marks may be a remark or part of a name, but never all of a name" (
+  layout: Layout,
+  first: u8,
+  rest: List<u8>,
+) {
+  kinds = "\"'“”„»\u{2033}\u{3003}`´^-–—−_.,;…/\\|*#~=+?()".char_list()
+  drawn = ([first] + rest).map(at => "{kinds[Int(at) % kinds.size]}")
+  marks = drawn.join(each("", " "))
+  column = each(NameColumn.all)
+  expect column.verdict(layout, " {marks}\u{200b}", "")
+    == "3: the {column.heading} \"{marks}\" should be written out in full"
+  for word in ["ditto", "do", "1", "½", "桜", "★", "£"] {
+    expect column.verdict(layout, word, marks) == "accepted"
+    expect column.verdict(layout, "{marks}{word}{marks}", marks) == "accepted"
+  }
+}
+
 // The heading of a column that's none of the file's own.
 table Spare | heading: Str      | is_for_notes: Bool {
   blank     | ""                | false
