@@ -22,6 +22,7 @@
 12. If I add those copies to my inventory, my want list loses exactly the slots shown, and gains none.
 13. A copy that could just as well go to my favorite set as to another goes to my favorite, both
     before and after a purchase. No money is steered to it.
+14. A ditto mark never counts as a stamp, a set or a dealer.
 
 ## Other rules
 - Perforation and watermark are judged apart, so a half-identified copy counts for the half that's

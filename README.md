@@ -33,8 +33,11 @@ goes away, as `head` does, it's 141.
 ## Your two files
 Both are CSV in UTF-8, separated by commas, semicolons, tabs or bars. The first row has all of the
 headings below, in any order. A column is ignored if its heading begins with "note". Any other
-heading is refused, and so is a column with no heading, unless it's empty. Write each cell out in
-full, since a ditto mark isn't understood.
+heading is refused, and so is a column with no heading, unless it's empty.
+
+Write each cell out in full. A stamp, set or dealer that's only marks, such as `"`, `〃`, `-"-` or
+`?`, is refused, even with a quantity of 0. Descriptions and notes may be marks. Words such as
+`ditto` are still names, so a copy of the stamp `ditto` doesn't count for the row above.
 
 | [Inventory](example/inventory.csv) | |
 |-|-|
@@ -222,6 +225,8 @@ are worth a look, and that a favorite doesn't change what's bought.
   was found in them.
 - A file is refused if an error turns up in its CSV below the headings. If it's accepted, it gives
   as many entries as the rows that were found there.
+- In a file that's accepted, no stamp, set or dealer is blank or only marks. Which characters are
+  marks is only tested.
 - Given a right command line, it exits with 0 only if the whole list was written. So if a file can't
   be read or is refused, the exit code isn't 0.
 

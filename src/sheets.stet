@@ -41,15 +41,15 @@ pub fn read_catalog(text: Str) -> List<Slot> {
     every slot in result { is_name(slot.stamp) and is_name(slot.listing.set) }
   }
 
-  var set_names = Map<Text, Text>()
+  var set_names = Spellings {}
   read_rows(text, catalog_columns).map(row => Slot {
-    stamp: row.required("stamp"),
+    stamp: row.name("stamp"),
     perforation: row.demand(:perforation),
     watermark: row.demand(:watermark),
     is_optional: row.is_optional(),
     listing: Listing {
       line: row.line,
-      set: first_spelling(edit set_names, row.required("set")),
+      set: set_names.first(row.name("set")),
       description: row.cell("description"),
       perforation: row.cell("perforation"),
       watermark: row.cell("watermark"),
@@ -66,9 +66,9 @@ pub fn read_offers(text: Str) -> List<Offer> {
     every offer in result { is_name(offer.lot.stamp) and is_name(offer.dealer) }
   }
 
-  var dealers = Map<Text, Text>()
+  var dealers = Spellings {}
   read_rows(text, offer_columns).map(row => Offer {
-    dealer: first_spelling(edit dealers, row.required("dealer")),
+    dealer: dealers.first(row.name("dealer")),
     lot: row.lot(),
     price: row.price(),
     perforation: row.cell("perforation"),
@@ -81,8 +81,14 @@ spec fn is_name(text: Str) -> Bool { not text.is_empty() and not notation.is_onl
 
 // Names that differ only in case are one set or dealer, so all of its rows get the first one's
 // name.
-fn first_spelling(edit names: Map<Text, Text>, name: Str) -> Text {
-  names.get_or_insert(unicode.name_key(name), name)
+type Spellings { by_key: Map<Text, Text> = Map() }
+  claim every _, name in @by_key { is_name(name) }
+
+fn Spellings.first(edit self, name: Str) -> Text {
+  proved require is_name(name)
+  claim is_name(result)
+
+  @by_key.get_or_insert(unicode.name_key(name), name)
 }
 
 // Marks the slots of the set that she names, if she names one. Returns none if there's no such set.
@@ -120,11 +126,24 @@ fn Row.required(self, column: Str) -> Str {
   cell
 }
 
+fn Row.name(self, column: Str) -> Str {
+  claim if succeeds { is_name(result) }
+
+  cell = @required(column)
+  if notation.is_only_marks(cell) {
+    fail @mistake("the {column} \"{cell}\" should be written out in full")
+  }
+
+  cell
+}
+
 fn Row.lot(self) -> Lot {
+  claim if succeeds { is_name(result.stamp) }
+
   (perforation, perforation_words) = @finding(:perforation)
   (watermark, watermark_words) = @finding(:watermark)
   Lot {
-    stamp: @required("stamp"),
+    stamp: @name("stamp"),
     perforation,
     watermark,
     quantity: @quantity(),
