@@ -314,6 +314,24 @@ test "a ditto mark isn't taken for a stamp or a set" with scenarios {
   )
 }
 
+test "two stray quotes don't hide a row, from a row or from the headings" with scenarios {
+  catalog = "{catalog_headings}A,US 3,1c blue,,,\nA,US 4,2c red,,,\nA,US 5,3c green,,,\n"
+  problem = "a quote joins this row to the ones below; remove it, or put its cell on one line"
+  in_a_row = """
+    stamp,perforation,watermark,quantity,notes
+    US 3,,,1,\"wide margins
+    US 4,,,1,mint
+    US 5,,1,\"
+    """
+  in_the_headings = """
+    stamp,quantity,perforation,watermark,\"notes
+    US 4,1,14,Star,mint
+    US 5,1,\",,
+    """
+  (inventory, line) = each((in_a_row, 2), (in_the_headings, 1))
+  expect_refusal("{inventory}\n", catalog, "mine.csv, line {line}: {problem}")
+}
+
 test "a column with no heading is refused at the first row that has something in it"
     with scenarios {
   advice = "move it to a column that has one"
