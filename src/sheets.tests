@@ -207,6 +207,7 @@ table Separator | text: Str {
   comma         | ","
   semicolon     | ";"
   tab           | "\t"
+  bar           | "|"
 }
 
 data Layout {
@@ -462,33 +463,48 @@ test "a wrong row anywhere in drawn offers is refused, with its line" (
   expect offers_mistake(sheet.saved()).cut(':').0 == "{line}"
 }
 
-// A column that names something, in one of the three files.
-table NameColumn | heading: Str | position: Int {
-  owned_stamp    | "stamp"      | 0
-  set            | "set"        | 0
-  listed_stamp   | "stamp"      | 1
-  dealer         | "dealer"     | 0
-  offered_stamp  | "stamp"      | 1
+type File = inventory | catalog | offers
+
+fn File.headings(self) -> List<Text> {
+  match self {
+    :inventory => inventory_columns + ["notes"]
+    :catalog => catalog_columns + ["notes"]
+    :offers => offer_columns + ["notes"]
+  }
 }
 
-// Reads a file whose line 3 has this name in the column, and this remark as its note or
-// description.
-fn NameColumn.verdict(self, layout: Layout, name: Str, remark: Str) -> Text {
-  (start, cells) = match self {
-    :owned_stamp => (inventory_sheet(layout, :no_gap), "GB 1|||0|REMARK")
-    :set | :listed_stamp => (catalog_sheet(layout, :no_gap), "A|GB 1|REMARK|||")
-    :dealer | :offered_stamp => (offers_sheet(layout, :no_gap), "Adams|GB 1|||0|REMARK|1")
+// A good row, which has this remark as its note and any description.
+fn File.row(self, remark: Str) -> List<Text> {
+  match self {
+    :inventory => ["GB 1", "", "", "0", remark]
+    :catalog => ["A", "GB 1", remark, "", "", "", remark]
+    :offers => ["Adams", "GB 1", "", "", "0", "1", remark]
   }
+}
 
-  var sheet = start, row = cells.split('|').map(cell => cell.replace("REMARK", remark))
+fn File.mistake(self, text: Str) -> Text {
+  match self {
+    :inventory => inventory_mistake(text)
+    :catalog => catalog_mistake(text)
+    :offers => offers_mistake(text)
+  }
+}
+
+table NameColumn | file: File | heading: Str | position: Int {
+  owned_stamp    | :inventory | "stamp"      | 0
+  set            | :catalog   | "set"        | 0
+  listed_stamp   | :catalog   | "stamp"      | 1
+  dealer         | :offers    | "dealer"     | 0
+  offered_stamp  | :offers    | "stamp"      | 1
+}
+
+// Reads a file whose line 3 has this name in the column.
+fn NameColumn.verdict(self, layout: Layout, name: Str, remark: Str) -> Text {
+  var sheet = Sheet(layout, :no_gap, @file.headings()), row = @file.row(remark)
   _ = sheet.add_row(:no_gap, row)
   row[@position] = name
   _ = sheet.add_row(:no_gap, row)
-  match self {
-    :owned_stamp => inventory_mistake(sheet.saved())
-    :set | :listed_stamp => catalog_mistake(sheet.saved())
-    :dealer | :offered_stamp => offers_mistake(sheet.saved())
-  }
+  @file.mistake(sheet.saved())
 }
 
 test "marks may be a remark or part of a name, but never all of a name" (
@@ -675,5 +691,71 @@ test "ditto marks in two rows never hide a row, even if the rows have the wrong 
 
   for file in catalog_sheet(layout, :no_gap).with_dittos(first, last) {
     expect catalog_mistake(file) != "accepted"
+  }
+}
+
+const joined = "a quote joins this row to the ones below; remove it, or put its cell on one line"
+
+fn Separator.layout(self, has_crlf: Bool = false) -> Layout {
+  Layout {
+    separator: self,
+    first_column: 0,
+    has_crlf,
+    has_byte_order_mark: false,
+    quotes_every_cell: false,
+    ends_last_line: true,
+  }
+}
+
+// Returns the ways to type these cells with a stray quote in one of them, and perhaps a cell too
+// few or too many. The quote is a ditto mark, or is added to the cell by `spoil`.
+fn Separator.stray_lines(self, cells: List<Text>, spoil: fn(Str) -> Text) -> List<Text> {
+  var lines = List<Text>()
+  for typed in [copy cells[1..], cells, cells + [""]] {
+    for at, cell in typed {
+      for stray in ["\"", spoil(cell)] {
+        lines.push("{(typed[..at] + [stray] + typed[at + 1..]).join(@text)}\n")
+      }
+    }
+  }
+
+  lines
+}
+
+test "a whole row between stray quotes is never swallowed, whatever their own lines hold" {
+  (file, separator) = (each(File.all), each(Separator.all))
+  layout = separator.layout(has_crlf: each(false, true))
+  row = file.row("mint")
+  (start, first, line) = if each(false, true) {
+    (Sheet(layout, :no_gap, file.headings()), row, 2)
+  } else {
+    (Sheet { layout, width: row.size }, file.headings(), 1)
+  }
+
+  for opening in separator.stray_lines(first, cell => "\"{cell}") {
+    for closing in separator.stray_lines(row, cell => "{cell}\"") {
+      text = "{start.text}{opening}{row.join(separator.text)}\n{closing}"
+      expect file.mistake(Sheet { ..start, text }.saved()) == "{line}: {joined}"
+    }
+  }
+}
+
+test "just the cells of several lines that have the separator, or a break at both ends, are refused" {
+  separator = each(Separator.all)
+  pieces: List<Text> = ["", "note", " ", "\n", "\r", ",", ";", "\t", "|"]
+  pairs = pieces.flat_map(first => pieces.map(second => first + second))
+  for cell in pairs.flat_map(first => pairs.map(second => first + second)) {
+    lines = cell.replace("\r", "\n").split('\n').list()
+    has_bare_ends = [lines[0], lines[lines.size - 1]].all(line => line.replace(" ", "") == "")
+    is_refused = lines.size > 1 and (cell.contains(separator.text) or has_bare_ends)
+
+    headings = inventory_columns.join(separator.text) + separator.text
+    row = "GB 1,,,1,".replace(",", separator.text)
+    expect inventory_mistake("{headings}notes\n{row}\"{cell}\"\n{row}")
+      == if is_refused { "2: {joined}" } else { "accepted" }
+
+    // The same goes for a heading, and for a row that has nothing else.
+    expect (inventory_mistake("{headings}\"{cell}\"\n") == "1: {joined}") == is_refused
+    expect (inventory_mistake("{headings}\n\"{cell}\"\n") == "2: {joined}") == is_refused
   }
 }
