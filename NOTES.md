@@ -23,6 +23,7 @@
 13. A copy that could just as well go to my favorite set as to another goes to my favorite, both
     before and after a purchase. No money is steered to it.
 14. A ditto mark never counts as a stamp, a set or a dealer.
+15. A row that has all its cells is never swallowed by a cell of another row without my being told.
 
 ## Other rules
 - Perforation and watermark are judged apart, so a half-identified copy counts for the half that's
@@ -31,9 +32,8 @@
 - An accented letter is the same whether it was typed as one character or two.
 - Invisible characters, such as a zero-width space or a direction mark, don't count and aren't printed.
 - Rows of blank cells are skipped. Any other row needs as many cells as there are headings.
-- A cell may have several lines. It's refused if it looks like rows that two stray quotes, such as
-  ditto marks, have joined: its first line has the separators to end a row and its last line those
-  to begin one, or, spaces aside, it both begins and ends with a separator or a line break.
+- A lone CR inside a cell is a line break too. The rule for cells of several lines holds even in a
+  row that's otherwise blank.
 - Only the first mistake that's found is reported. The command line is checked first, and then the
   inventory, the catalog and the offers are read, in that order. The favorite is looked for last.
 - A file that isn't UTF-8 counts as one that can't be read, and the message gives its first such line.

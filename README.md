@@ -39,6 +39,14 @@ Write each cell out in full. A stamp, set or dealer that's only marks, such as `
 `?`, is refused, even with a quantity of 0. Descriptions and notes may be marks. Words such as
 `ditto` are still names, so a copy of the stamp `ditto` doesn't count for the row above.
 
+Two stray quotes can turn the rows between them into one cell. So a cell of several lines, even a
+heading, is refused if it has the file's separator anywhere in it, or if, spaces aside, it both begins
+and ends with a line break. Other cells of several lines are fine. The rule has two limits:
+- A real note with both a line break and a comma is refused in a comma-separated file. Put it on one
+  line, or save the file with another separator.
+- A line with no separator in it can still be joined to its neighbor without a warning. The lines
+  `"US 3` and `US 4",,,1` are one row, for the stamp `US 3 US 4`.
+
 | [Inventory](example/inventory.csv) | |
 |-|-|
 | `stamp` | Its name in your catalog, with the country, such as `GB 43`. Case matters, since `12a` and `12A` are different stamps. |
@@ -231,8 +239,7 @@ are worth a look, and that a favorite doesn't change what's bought.
   be read or is refused, the exit code isn't 0.
 
 It's only tested that every row is found, that good files are accepted and give exit code 0, which
-mistakes are refused, and which other exit code you get. One gap is known: two stray quotes can hide
-the rows between them, if one of their rows also lacks a cell. See [REVIEWS.md](REVIEWS.md).
+mistakes are refused, and which other exit code you get.
 
 **The tests** use generated files, as well as damaged and very large ones:
 - Want lists and purchases, with and without a favorite, are compared with those of a model that
@@ -240,8 +247,8 @@ the rows between them, if one of their rows also lacks a cell. See [REVIEWS.md](
   of the names in a hint.
 - In many layouts, each row has to be read once, and correctly.
 - A wrong row, or anything in a column with no heading, has to be refused with its line.
-- Stray quotes in two rows, which CSV would read as one, have to be refused. If both are ditto marks,
-  that's also tested in rows with the wrong number of cells.
+- Stray quotes in two rows, which CSV would read as one, have to be refused. With a whole row between
+  them, that's also tested from the headings, and in rows with the wrong number of cells.
 
 ## Speed
 A catalog of 300,000 slots takes about a second and 400 MB. For any one stamp, time grows with its

@@ -260,8 +260,7 @@ const separators: List<csv.Separator> = [',', ';', '\t', '|']
 fn find_separator(text: Str, columns: [Text]) -> csv.Separator {
   var best: csv.Separator? = none, most = 0
   for separator in separators {
-    var reader = csv.reader(text, separator)
-    headings = (next_cells(edit reader, separator) catch _ { none }) else continue
+    headings = likely_headings(text, separator) catch _ { continue }
     known = headings.count(heading => columns.has(heading.lower_ascii()))
     if known > most { (best, most) = (separator, known) }
   }
@@ -269,19 +268,30 @@ fn find_separator(text: Str, columns: [Text]) -> csv.Separator {
   best else csv.guess_separator(text)
 }
 
+// Cuts the first row that isn't blank at every separator, even between quotes. A stray quote in the
+// headings then can't hide the separator that shows it up.
+fn likely_headings(text: Str, separator: csv.Separator) -> List<Text> {
+  var reader = csv.reader(text, separator)
+  while reader.next() {
+    headings = reader.row.flat_map(cell => cell.split(separator).map(part => tidy(part)))
+    if headings.any(heading => not heading.is_empty()) { return headings }
+  }
+
+  []
+}
+
 // Skips rows of blank cells, which is how a spreadsheet saves an empty row.
 fn next_cells(edit reader: csv.Reader, separator: csv.Separator) -> List<Text>? {
   loop {
     has_row = reader.next() catch e { fail invalid_csv(e, reader.line) }
     if not has_row { return none }
-    cells = reader.row.map(cell => tidy(cell))
-    if cells.all(cell => cell.is_empty()) { continue }
-    if is_several_rows(reader.row, separator) {
+    if reader.row.any(cell => may_be_several_rows(cell, separator)) {
       message = "a quote joins this row to the ones below; remove it, or put its cell on one line"
       fail Mistake { line: reader.line, message }
     }
 
-    return cells
+    cells = reader.row.map(cell => tidy(cell))
+    if cells.any(cell => not cell.is_empty()) { return cells }
   }
 }
 
@@ -291,26 +301,14 @@ fn invalid_csv(error: csv.ParseError, line: Size) -> Mistake {
   Mistake { line, message: "{detour}{error.kind.message()}" }
 }
 
+const line_breaks = ascii_set("\r\n")
+
 // Two stray quotes, such as ditto marks, are valid CSV for one cell that holds the rows between
-// them. A cell that's meant to have several lines seldom has either of the signs below.
-fn is_several_rows(cells: [Text], separator: csv.Separator) -> Bool {
-  for at, cell in cells {
-    (first, some(rest)) = cell.cut('\n') else continue
-    last = rest.split('\n').last() else rest
-
-    // Its first line has the cells that would end one row, and its last those that begin another.
-    if first.bytes.count(byte => byte == separator) >= cells.size - 1 - at
-        and last.bytes.count(byte => byte == separator) >= at {
-      return true
-    }
-
-    // Each of its quotes would be a cell by itself, but for spaces.
-    inside = cell.trim_chars(" ")
-    ends = [inside[0], inside[inside.size - 1]]
-    if ends.all(byte => byte == separator or byte is '\r' | '\n') { return true }
-  }
-
-  false
+// them. Any such row has a separator, and a ditto mark that ends a line leaves a bare line break.
+fn may_be_several_rows(cell: Str, separator: csv.Separator) -> Bool {
+  if cell.find_in(line_breaks) is none { return false }
+  inside = cell.trim_chars(" ")
+  cell.has(separator) or (line_breaks.has(inside[0]) and line_breaks.has(inside[inside.size - 1]))
 }
 
 // Every column has to be there, and no other heading but notes. To overlook a "country" column, or

@@ -1,6 +1,7 @@
 const inventory_headings = "stamp,perforation,watermark,quantity\n"
 const catalog_headings = "set,stamp,description,perforation,watermark,optional\n"
 const offer_headings = "dealer,stamp,perforation,watermark,quantity,price\n"
+const joined = "a quote joins this row to the ones below; remove it, or put its cell on one line"
 
 fn inventory_mistake(text: Str) -> Text {
   _ = read_inventory(text) catch e { return "{e.line}: {e.message}" }
@@ -130,29 +131,26 @@ test "dealers that differ only in case are one, spelled as they first appear" {
 }
 
 test "ditto marks that would make one cell of several rows are refused" {
-  message = "a quote joins this row to the ones below; remove it, or put its cell on one line"
   noted = "stamp,perforation,watermark,quantity,notes\n"
-  expect inventory_mistake("{noted}GB 1,,,1,used\nGB 2,,,1,\"\nGB 3,,,1,\"\n") == "3: {message}"
+  expect inventory_mistake("{noted}GB 1,,,1,used\nGB 2,,,1,\"\nGB 3,,,1,\"\n") == "3: {joined}"
   expect catalog_mistake("{catalog_headings}A,GB 1,1d,,,\nA,GB 2,\",14,,\nA,GB 3,\",16,,\n")
-    == "3: {message}"
-  expect inventory_mistake("{noted}GB 1,\",,1,\nGB 2,\",,1,\"two\nlines\"\n") == "2: {message}"
+    == "3: {joined}"
+  expect inventory_mistake("{noted}GB 1,\",,1,\nGB 2,\",,1,\"two\nlines\"\n") == "2: {joined}"
   expect inventory_mistake("stamp,perforation,watermark,quantity,\"notes\nGB 1,,,1,2\"\n")
-    == "1: {message}"
+    == "1: {joined}"
 }
 
 test "ditto marks are refused with either line end, also if the second row lacks a cell" {
   lines: List<Text> = [
     "stamp,perforation,watermark,quantity,notes", "US 3,,,1,\"", "US 4,,1,\"", "",
   ]
-  expect inventory_mistake(lines.join(each("\n", "\r\n")))
-    == "2: a quote joins this row to the ones below; remove it, or put its cell on one line"
+  expect inventory_mistake(lines.join(each("\n", "\r\n"))) == "2: {joined}"
 }
 
 test "a space beside a ditto mark doesn't get it past" {
   noted = "stamp,perforation,watermark,quantity,notes\n"
   rows = each("US 3,,,1,\" \nUS 4,,1,\"\n", "US 3,,,1,\"\nUS 4,,1, \"\n")
-  expect inventory_mistake("{noted}{rows}")
-    == "2: a quote joins this row to the ones below; remove it, or put its cell on one line"
+  expect inventory_mistake("{noted}{rows}") == "2: {joined}"
 }
 
 test "a stray quote is blamed on its own row, and not on the next one that has a quote" {
@@ -170,12 +168,20 @@ test "two rows are refused whichever of their cells are ditto marks" {
   }
 }
 
-test "a note or a description may still have several lines" {
-  noted = "stamp,perforation,watermark,quantity,\"notes\n(private)\"\n"
-  expect read_inventory("{noted}GB 1,,,1,\"used, torn, thin, faded, cut\nLondon, 1990, £2\"").size
-    == 1
-  expect read_catalog("{catalog_headings}A,GB 1,\"1d, red, die II\nplates 1, 2, 3, 4\",,,").size
-    == 1
+test "a note or a description may have several lines, unless it has the file's separator" {
+  noted = "stamp|perforation|watermark|quantity|\"notes\n(private)\"\n"
+  inventory = "{noted}GB 1|||1|\"used, torn, thin, faded, cut\nLondon, 1990, £2\""
+  expect read_inventory(inventory.replace("|", ";")).size == 1
+  expect inventory_mistake(inventory.replace("|", ",")) == "3: {joined}"
+
+  slot = "A|GB 1|\"1d, red, die II\nplates 1, 2, 3, 4\"|||"
+  expect read_catalog("{catalog_headings.replace(",", "|")}{slot}").size == 1
+  expect catalog_mistake("{catalog_headings}{slot.replace("|", ",")}") == "2: {joined}"
+}
+
+test "rows that end in a lone CR aren't swallowed either" {
+  expect inventory_mistake("stamp,quantity,perforation,watermark,\"notes\rUS 4,1,,,\rUS 5,1,\",,")
+    == "1: {joined}"
 }
 
 // A soft hyphen, a joiner of accents, a zero-width space, joiners, direction marks, a variation
@@ -223,16 +229,16 @@ data Layout {
 type Gap = no_gap | empty_line | spaces | blank_cells
 
 // Something that's typed in a cell, and what it's read as.
-table Words | typed: Str   | tidied: Str {
-  plain     | "GB 1"       | "GB 1"
-  padded    | " GB  2 "    | "GB 2"
-  commas    | "a, b, c"    | "a, b, c"
-  semicolon | "a; b"       | "a; b"
-  tabbed    | "a\tb"       | "a b"
-  quoted    | "a \"b\""    | "a \"b\""
-  two_lines | "a\n\nb,,,1" | "a b,,,1"
-  hash      | "#3"         | "#3"
-  heading   | "stamp"      | "stamp"
+table Words | typed: Str | tidied: Str {
+  plain     | "GB 1"     | "GB 1"
+  padded    | " GB  2 "  | "GB 2"
+  commas    | "a, b, c"  | "a, b, c"
+  semicolon | "a; b"     | "a; b"
+  tabbed    | "a\tb"     | "a b"
+  quoted    | "a \"b\""  | "a \"b\""
+  two_lines | "a\n\nb"   | "a b"
+  hash      | "#3"       | "#3"
+  heading   | "stamp"    | "stamp"
 }
 
 type Sheet { layout: Layout, width: Size, text: Text = "" }
@@ -693,8 +699,6 @@ test "ditto marks in two rows never hide a row, even if the rows have the wrong 
     expect catalog_mistake(file) != "accepted"
   }
 }
-
-const joined = "a quote joins this row to the ones below; remove it, or put its cell on one line"
 
 fn Separator.layout(self, has_crlf: Bool = false) -> Layout {
   Layout {
