@@ -174,6 +174,38 @@ test "the usual spellings of a variety are understood in both files" with scenar
   expect_list(owned, listed, list)
 }
 
+test "a perforation in words fills its slot, even if it has an x" with scenarios {
+  inventory = """
+    stamp,perforation,watermark,quantity,notes
+    FR 46,rouletted (Bordeaux),none,1,\"Bought 2019
+    used; thin\"
+    US 9,11 (type ix),,1,\"\"\"\"
+    US 10,11 (Type X),,1,
+    GB 5,14x-,,1,
+    GB 6,imperfx8½,,1,
+    """
+  listed = """
+    A,FR 46,20c blue,rouletted (Bordeaux),,
+    A,FR 46,20c blue,imperf,,
+    A,US 9,1c blue,11 (Type IX),,
+    A,US 10,3c red,11 (Type X),,
+    A,GB 5,1d red,14 x 15,,
+    A,GB 6,2d blue,imperf x 8.5,,
+    """
+  list = """
+    A: missing 2 of 6 mandatory
+      Stamp  Description  Perforation  Watermark
+      FR 46  20c blue     imperf       any
+      GB 5   1d red       14 x 15      any
+          Check before buying: a copy that you haven't fully identified could be this.
+
+    In all: missing 2 of 6 mandatory
+    """
+  with_whole_files(inventory, "{catalog_headings}{listed}", () => {
+    expect run_command("mine.csv sets.csv") == CommandResult { stdout: "{list}\n" }
+  })
+}
+
 test "a slot can't demand \"n/a\"" with scenarios {
   expect_refusal(
     "{inventory_headings}GB 4,14,n/a,1\n",
