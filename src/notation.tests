@@ -160,6 +160,61 @@ test "a perforation isn't known until every side is" {
   expect is_doubt(:perforation, each("{known} x {open}", "{open}×{known}", "perf {open}"))
 }
 
+test "an x still parts two sides if no space does" {
+  times = each("x", "X", " x", "x ", "×")
+  known =
+    each("14", "12½", "12-1/2", "12,5", "P14", "p. 14", "Perf 14", "imperf", "Imperf.", "none")
+  for open in ["-", "--", "any", "perf -", "perf any"] {
+    expect is_doubt(:perforation, "{known}{times}{open}")
+    expect is_doubt(:perforation, "{open}{times}{known}")
+  }
+
+  expect is_same(:perforation, "{known}{times}imperforate", "{known} x imperf")
+  expect is_same(:perforation, "imperforate{times}{known}", "imperf x {known}")
+  expect is_same(:perforation, "{known}xrouletted", "{known} x rouletted")
+  expect is_same(:perforation, "roulettedx{known}", "rouletted x {known}")
+}
+
+// Words that have an x, and an x just before a closing bracket.
+const with_x: List<Text> = [
+  "Bordeaux",
+  "IX",
+  "XI",
+  "XX",
+  "XIX",
+  "Xmas",
+  "mixed",
+  "manyx",
+  "Télex",
+  "ıx",
+  "İX",
+  "X)",
+  "x]",
+  "x}",
+  "2x)",
+  "X\u{ff09}",
+]
+
+// What may come before and after a word in a perforation.
+const openings: List<Text> = ["", "(", "- ", "any ", "P11 ", "11 (Type ", "P14 x ", "- x ", "-×"]
+const closings: List<Text> = ["", ")", ".", "-", " -", " any", " 12½", ") 11", " x 12½", " x any"]
+
+test "in a word, or before a closing bracket, an x is a letter like any other" {
+  (word, opening, closing) = (each(with_x), each(openings), each(closings))
+  cell = "{opening}{word}{closing}"
+  other_word = word.replace("x", "z").replace("X", "Z")
+  other = "{opening}{other_word}{closing}"
+  expect is_doubt(:perforation, cell) == is_doubt(:perforation, other)
+  if is_doubt(:perforation, other) { return }
+
+  expect is_words(:perforation, read_finding(:perforation, cell))
+  expect not is_same(:perforation, cell, other)
+  for (typed, retyped) in [("½", "½"), ("½", ".5"), ("P1", "1"), (" ", "")] {
+    expect is_same(:perforation, cell, cell.replace(typed, retyped))
+      == is_same(:perforation, other, other.replace(typed, retyped))
+  }
+}
+
 test "words, numbers and pictures do name a variety" {
   cell = each("Crown", "Корона", "桜", "½", "2", "★", "£", "Multiple Crown - Script CA", "complex")
   expect is_same(each(Feature.all), cell, cell)
