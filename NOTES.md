@@ -48,6 +48,9 @@
   A gauge may have a decimal comma, and `12-½` is `12½`.
 - A side that's a gauge or `imperf` is read as one even if the other side is in words. So
   `P14 x rouletted 7` is `14 x rouletted 7`. It can still be unfamiliar, as words are.
+- An x that touches a letter is part of a word, unless it also touches a gauge, `imperf` or `any`.
+  So `14x-`, `imperfx-` and `14xrouletted` have two sides, and `Bordeaux 14` has one. A `×` always
+  parts two sides.
 - An inventory stamp that's in no set is ignored without a message, unless "Check the name" quotes it.
 - "Check the name" ignores Unicode's two other hyphens too, but not a dash.
 - A hint quotes a cell with its spaces tidied as above, and gives the line where its row begins.

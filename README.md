@@ -71,7 +71,9 @@ These spellings are understood in both files, in any letter case:
   full stop.
 
 Other words are compared as words, whatever their case, so spell them the same in both files.
-`Lg Crown` isn't `Large Crown`, and `rouletted 7½` isn't `rouletted 7.5`.
+`Lg Crown` isn't `Large Crown`, and `rouletted 7½` isn't `rouletted 7.5`. An x that's part of a
+word, or just before a closing bracket, is only a letter, as in `rouletted (Bordeaux)` and
+`11 (Type X)`.
 
 ## Hints about slips
 A misspelled name or variety doesn't match, but the missing stamp points to it, after any other

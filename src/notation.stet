@@ -82,7 +82,43 @@ pub fn is_only_marks(words: Str) -> Bool {
 }
 
 fn sides(perforation: Str) -> List<Text> {
-  perforation.replace("×", "x").split('x').map(side => copy side.trim())
+  var found = List<Text>()
+  for part in perforation.split_text("×") {
+    var start = 0
+    for at, byte in part.bytes {
+      if byte == 'x' and is_times_sign(part[..at], part[at + 1..]) {
+        found.push(part[start..at].trim())
+        start = at + 1
+      }
+    }
+
+    found.push(part[start..].trim())
+  }
+
+  found
+}
+
+// Whether the x between these texts parts two sides, unlike those of "bordeaux" and "(type x)". It
+// may touch a letter if it also touches a side, as in "imperfx-" or "14xrouletted".
+fn is_times_sign(before: Str, after: Str) -> Bool {
+  next = after.chars.first() else ' '
+  if unicode.category(next) is :close_punctuation { return false }
+  if not is_letter(before.chars.next_back() else ' ') and not is_letter(next) { return true }
+
+  (_, left) = unicode.split_suffix_where(before, is_in_term)
+  (right, _) = unicode.split_prefix_where(after, is_in_term)
+  without_perf(after).size < after.size
+    or [left, right].any(term => term == "any" or side_key(term) is not none)
+}
+
+// An accent that's a character by itself counts too.
+fn is_letter(c: Char) -> Bool {
+  unicode.is_letter(c) or unicode.category(c) is :nonspacing_mark
+}
+
+// Whether it continues a term that's next to an x, such as "imperf." or "12½".
+fn is_in_term(c: Char) -> Bool {
+  c != 'x' and (is_letter(c) or c is '0'..='9' | '¼'..='¾' | '.')
 }
 
 // Only "perf " is dropped whatever follows it. The others need a number, or "pin 7" would be "in
