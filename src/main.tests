@@ -206,6 +206,29 @@ test "a perforation in words fills its slot, even if it has an x" with scenarios
   })
 }
 
+test "a mistyped fraction fills no slot, and gets a hint" with scenarios {
+  owned = "US 3,12 1/20,,1\nUS 4,12 1/25,,1\nUS 5,12½0 x 14,,1\nUS 6,12 1/2 x 14,,1\n"
+  listed = """
+    A,US 3,1c blue,12.5,,
+    A,US 4,2c red,12.55,,
+    A,US 5,3c green,12½ x 14,,
+    A,US 6,5c brown,12.5 x 14,,
+    """
+  list = """
+    A: missing 3 of 4 mandatory
+      Stamp  Description  Perforation  Watermark
+      US 3   1c blue      12.5         any
+          Check the spelling: line 2 of your inventory has "12 1/20".
+      US 4   2c red       12.55        any
+          Check the spelling: line 3 of your inventory has "12 1/25".
+      US 5   3c green     12½ x 14     any
+          Check the spelling: line 4 of your inventory has "12½0 x 14".
+
+    In all: missing 3 of 4 mandatory
+    """
+  expect_list(owned, listed, list)
+}
+
 test "a slot can't demand \"n/a\"" with scenarios {
   expect_refusal(
     "{inventory_headings}GB 4,14,n/a,1\n",
