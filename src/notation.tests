@@ -93,6 +93,45 @@ test "what only resembles a known spelling isn't guessed at" {
   expect not is_same(:watermark, each("P14", "14."), "14")
 }
 
+// Returns the gauge in hundredths, if the cell is a whole number and then just one fraction, just
+// decimals, or nothing.
+fn written_gauge(cell: Str) -> Int? {
+  (digits, rest) = unicode.split_prefix_where(cell, c => c is '0'..='9')
+  whole = 100 * (digits.to_int() else 0)
+  for (sign, typed, value) in [("¼", "1/4", 25), ("½", "1/2", 50), ("¾", "3/4", 75)] {
+    if rest == sign { return whole + value }
+    is_spaced = [" {sign}", "-{sign}", " {typed}", "-{typed}"].has(rest)
+    if is_spaced and not digits.is_empty() { return whole + value }
+  }
+
+  if rest.is_empty() {
+    return if digits.is_empty() { none } else { whole }
+  }
+
+  point = rest.trim_prefix(" ")
+  decimals = try (point.strip_prefix(".") else point.strip_prefix(","))
+  if "{digits}{decimals}".parse_digits(10) is none { return none }
+  places = decimals.pad_end(2, '0')
+  if places[2..].bytes.all(byte => byte == '0') { whole + try places[..2].to_int() } else { none }
+}
+
+test "a side counts as a gauge just when it's written as one, and then as that one" {
+  (before, after) = each(("", ""), ("Perf ", " x 14"), ("imperf x ", ""))
+  pieces = "|12|0|5|.|,| |-|+|e|¼|½|1/2|3/4".split('|').list()
+  pairs = pieces.flat_map(first => pieces.map(second => "{first}{second}"))
+  typed = pairs.flat_map(first => pairs.map(second => tidy(first + second)))
+  misread = typed.filter(side => {
+    if side.is_empty() or is_only_marks(side) { return false }
+    cell = "{before}{side}{after}"
+    is_gauge = not is_words(:perforation, read_finding(:perforation, cell))
+    number = written_gauge(side) else return is_gauge
+    plain = "{number / 100}.{(number % 100).zero_pad(2)}"
+    not (is_gauge and is_same(:perforation, cell, "{before}{plain}{after}"))
+  })
+
+  expect misread == []
+}
+
 const no_watermark: List<Text> = [
   "none",
   "Unwatermarked",
