@@ -24,6 +24,7 @@
     before and after a purchase. No money is steered to it.
 14. A ditto mark never counts as a stamp, a set or a dealer.
 15. A row that has all its cells is never swallowed by a cell of another row without my being told.
+16. A perforation only counts as a gauge if it's written as one.
 
 ## Other rules
 - Perforation and watermark are judged apart, so a half-identified copy counts for the half that's
@@ -45,7 +46,7 @@
   perforation with marks or `any` for one side. `any` in the inventory is unidentified.
 - `n/a`, `not checked` and `unchecked` are refused in the catalog. They only count as a whole cell.
 - `imperforate` and `none` mean `imperf`, also for one side, and `unwatermarked` means no watermark.
-  A gauge may have a decimal comma, and `12-½` is `12½`.
+  A gauge may have a decimal comma, and `12-½` is `12½`. `14.` and `12 .5` are gauges too.
 - A side that's a gauge or `imperf` is read as one even if the other side is in words. So
   `P14 x rouletted 7` is `14 x rouletted 7`. It can still be unfamiliar, as words are.
 - An x that touches a letter is part of a word, unless it also touches a gauge, `imperf` or `any`.

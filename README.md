@@ -63,7 +63,8 @@ and ends with a line break. Other cells of several lines are fine. The rule has 
 
 These spellings are understood in both files, in any letter case:
 - **A gauge:** `12½`, `12 1/2`, `12-1/2` and `12.5` are the same. It may follow `perf`, `perf.`, `p`
-  or `p.`, with or without a space.
+  or `p.`, with or without a space. A side with anything after its fraction, such as `12 1/20` or
+  `12½0`, isn't a gauge, and is compared as words. So is one with a sign or an exponent.
 - **No perforation:** `imperf` or `imperf.`.
 - **Two sides,** each in any of those ways, as in `imperf x P8½`. `14 x 14` is `14`, but `14 x 15`
   isn't `15 x 14`.

@@ -167,8 +167,13 @@ fn side_key(side: Str) -> Text? {
 
 fn read_gauge(side: Str) -> Gauge? {
   var digits = without_hyphen(side).replace(",", ".")
-  for (fraction, decimals) in fractions { digits = digits.replace(fraction, decimals) }
-  Gauge.read(digits.replace(" .", "."))
+  for (fraction, decimals) in fractions {
+    if digits.strip_suffix(fraction) is some(whole) { digits = "{whole}{decimals}" }
+  }
+
+  // Gauge.read would also take a sign or an exponent.
+  number = digits.replace(" .", ".")
+  if number.bytes.all(byte => byte.is_digit() or byte == '.') { Gauge.read(number) } else { none }
 }
 
 // Turns "12-1/2" into "12 1/2".
