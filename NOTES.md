@@ -1,9 +1,7 @@
 # Notes
 
 ## Open questions about the spec
-- Should an optional slot of the `--favorite` set take a copy that another set's mandatory slot needs?
-  The ticket says that the favorite's slot wins, but SPEC.md and rule 3 say that as many mandatory
-  slots as possible are filled. For now that rule stands, so the mandatory slot gets the copy.
+None.
 
 ## Rules that must always hold
 1. One physical copy never fills two slots, even if one of them is optional.

@@ -76,6 +76,12 @@ Other words are compared as words, whatever their case, so spell them the same i
 word, or just before a closing bracket, is only a letter, as in `rouletted (Bordeaux)` and
 `11 (Type X)`.
 
+Take care with these:
+- `not known` counts as a variety, so write `?` if you don't know.
+- A slip in the catalog, such as `any perf`, may get no hint.
+- `11,10` is one gauge, 11.1, so write `11 x 10` for two sides.
+- Turkish `ı` and `İ` aren't matched with `I` and `i`, even where case doesn't matter.
+
 ## Hints about slips
 A misspelled name or variety doesn't match, but the missing stamp points to it, after any other
 hints:
@@ -125,7 +131,8 @@ option, so the favorite's optional slot never takes a copy that another set's ma
 Letter case and extra spaces in the name don't matter. If no catalog row has that set, you get
 `no set named "…"` and exit code 2, once every file has been accepted.
 
-With `--offers`, the favorite has first pick both on today's want list and after the purchase. It
+With `--offers`, the favorite has first pick both on today's want list and after the purchase. There
+too, another set's mandatory slot keeps a copy against the favorite's optional one. The favorite
 doesn't change what you're told to buy.
 
 ## What to buy
@@ -166,6 +173,8 @@ on today's want list, whatever its price.
 | `stamp`, `perforation`, `watermark` | Just as in the inventory. |
 | `quantity` | How many the dealer has. You may buy any number of them. |
 | `price` | For each copy. It's one to nine digits, and perhaps a full stop or a comma and one or two more, as in `12`, `12.5` or `12,50`. `£5` and `1,250` are refused. |
+
+A price of `12,50` needs quotes in a comma-separated file, or its `50` is taken for the next cell.
 
 `--budget` is written like a price, and needs `--offers`. Without it, there's no limit.
 
@@ -249,9 +258,12 @@ mistakes are refused, and which other exit code you get.
   tries every placement and every purchase. Every line has to agree, apart from spacing and the order
   of the names in a hint.
 - In many layouts, each row has to be read once, and correctly.
-- A wrong row, or anything in a column with no heading, has to be refused with its line.
+- A wrong row, a name that's only marks, or anything in a column with no heading, has to be refused
+  with its line.
 - Stray quotes in two rows, which CSV would read as one, have to be refused. With a whole row between
   them, that's also tested from the headings, and in rows with the wrong number of cells.
+- Short runs of digits, fractions and marks have to count as a gauge just when they're written as
+  one. An x in a word has to be read as any other letter would be.
 
 ## Speed
 A catalog of 300,000 slots takes about a second and 400 MB. For any one stamp, time grows with its
