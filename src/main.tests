@@ -710,7 +710,8 @@ test "a purchase that's free is still a purchase, and no offers are none" with s
 }
 
 test "an empty catalog says so, once the offers are accepted" with scenarios {
-  expect_shopping("", "", "Adams,GB 1,,,1,5", "--budget 5", "The catalog has no slots.")
+  owned = each("", "GB 1,,,1")
+  expect_shopping(owned, "", "Adams,GB 1,,,1,5", "--budget 5", "The catalog has no slots.")
   with_offers("", "", "Adams,GB 1,,,1,", () => {
     expect run_command(shop) == CommandResult {
       exit_code: 1,
@@ -743,7 +744,7 @@ test "the offers are read last, and exit with 2 if they can't be" with scenarios
       == CommandResult { exit_code: 1, stderr: "wantlist: sets.csv, line 2: the set is blank\n" }
   })
 
-  with_files("", "A,GB 1,,,,", () => {
+  with_files(each("", "GB 1,,,1"), "A,GB 1,,,,", () => {
     expect run_command(shop)
       == CommandResult { exit_code: 2, stderr: "wantlist: offers.csv: no such file or folder\n" }
 
@@ -1003,4 +1004,124 @@ test "--help lists the favorite, and a second one is a wrong command line" with 
     twice = run_command("mine.csv sets.csv --favorite A --favorite {each("A", "B")}")
     expect twice.exit_code == 2 and twice.stdout == "" and twice.stderr.contains("given twice")
   })
+}
+
+test "each file may have its own separator, line ends and order of columns" with scenarios {
+  inventory = """
+    \u{feff}Quantity;Notes;Watermark;Stamp;Perforation
+    ;;;;
+    1;"thin, cut
+    bought 2019";Star;Côte 1;12,5
+
+    1;;Star;gb  2;14
+
+    """
+  catalog = """
+    Optional\tSet\tStamp\tDescription\tPerforation\tWatermark
+    no\tA\tCôte 1\t1c, grey\t12½\tstar
+    YES\tA\tGB\u{200b} 2\t2d, blue\tANY\t
+
+    """
+  list = """
+    A: missing 0 of 1 mandatory, 1 of 1 optional
+      Stamp  Description  Perforation  Watermark
+      GB 2   2d, blue     any          any        (optional)
+          Check the name: line 6 of your inventory has "gb 2".
+
+    In all: missing 0 of 1 mandatory, 1 of 1 optional
+    """
+  with_whole_files(inventory.replace("\n", "\r\n"), catalog, () => {
+    expect run_command("mine.csv sets.csv") == CommandResult { stdout: "{list}\n" }
+  })
+}
+
+test "a set's slot competes by its own row, however early the set begins" with scenarios {
+  listed = """
+    Reds,GB 9,1d red,,,
+    A,GB 1,1d black,,,
+    B,GB 1,1d black,,,
+    C,GB 1,1d black,,,
+    D,GB 1,1d black,,,
+    E,GB 1,1d black,,,
+    REDS,GB 1,1d black,,,
+    """
+  list = """
+    Reds: missing 2 of 2 mandatory
+      Stamp  Description  Perforation  Watermark
+      GB 9   1d red       any          any
+      GB 1   1d black     any          any
+          What you own of this is counted in: A; B; C; and 2 more
+
+    In all: missing 2 of 7 mandatory
+    """
+  expect_list("GB 1,14,Star,5", listed, list)
+}
+
+test "an oddly written perforation is a gauge, words or a doubt" with scenarios {
+  owned = """
+    US 1,+14,,1
+    US 2,14.,,1
+    US 3,P14xrouletted,,1
+    US 4,Bordeaux 12½,,1
+    US 5,14 × 14,,1
+    US 6,any x 14,,1
+    """
+  listed = """
+    A,US 1,1c,14,,
+    A,US 2,2c,14,,
+    A,US 3,3c,14 x rouletted,,
+    A,US 4,4c,Bordeaux 12.5,,
+    A,US 5,5c,14,,
+    A,US 6,6c,14,,
+    """
+  list = """
+    A: missing 3 of 6 mandatory
+      Stamp  Description  Perforation    Watermark
+      US 1   1c           14             any
+          Check the spelling: line 2 of your inventory has "+14".
+      US 4   4c           Bordeaux 12.5  any
+          Check the spelling: line 5 of your inventory has "Bordeaux 12½".
+      US 6   6c           14             any
+          Check before buying: a copy that you haven't fully identified could be this.
+
+    In all: missing 3 of 6 mandatory
+    """
+  expect_list(owned, listed, list)
+}
+
+test "a budget of 0 buys only what's free, from a dealer who may be called Ditto" with scenarios {
+  listed = "B,GB 2,2d blue,,,\nA,GB 1,1d black,,,\nA,GB 1,1d black,14,,yes"
+  offered = "DITTO,GB 2,,,1,0.01\nditto,GB 1,n/a,No Wmk.,3,0"
+  list = """
+    Buy from DITTO: 0.00
+      Line  Stamp  Perforation  Watermark  Copies  Each
+      3     GB 1   ?            No Wmk.    1       0.00
+
+    A: gains 1, then missing 0 of 1 mandatory, 1 of 1 optional
+      Stamp  Description  Perforation  Watermark
+      GB 1   1d black     any          any
+
+    Worth a look: line 3, GB 1 from DITTO at 0.00
+
+    Spend 0.00 of 0.00
+    In all: gains 1, then missing 1 of 2 mandatory, 1 of 1 optional
+    """
+  expect_shopping("", listed, offered, "--budget 0", list)
+}
+
+test "a row with several mistakes is refused for its variety first" with scenarios {
+  expect_refusal(
+    inventory_headings,
+    "{catalog_headings},GB 1,1d black,14?,,maybe\n",
+    "sets.csv, line 2: the perforation \"14?\" should be a variety, \"none\" or \"any\"",
+  )
+}
+
+test "the inventory's headings are refused before the catalog is read" with scenarios {
+  advice = "the headings should be stamp, perforation, watermark, quantity and any notes"
+  expect_refusal(
+    "\ncountry,{inventory_headings}GB,1,,,1\n",
+    "{catalog_headings},GB 1,,,,\n",
+    "mine.csv, line 2: unknown column \"country\"; {advice}",
+  )
 }
