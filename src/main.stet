@@ -3,6 +3,7 @@ import cli
 import io
 import system
 import ./album { Album }
+import ./favorites
 import ./money { Amount }
 import ./purchase { Purchase }
 import ./report
@@ -90,7 +91,7 @@ fn run(options: Options) {
   claim if succeeds {
     any sheets.read_inventory(_) returned lots {
       any sheets.read_catalog(_) returned listed {
-        sheets.with_favorite(listed, options.favorite) is some(slots)
+        favorites.with_favorite(listed, options.favorite) is some(slots)
           and if options.offers is none {
             io.printed() == report.want_list(Album(lots, slots)).bytes
           } else {
@@ -108,7 +109,7 @@ fn run(options: Options) {
   lots = load(options.inventory, sheets.read_inventory)
   listed = load(options.catalog, sheets.read_catalog)
   offered = if options.offers is some(file) { some(load(file, sheets.read_offers)) } else { none }
-  slots = sheets.with_favorite(listed, options.favorite) else {
+  slots = favorites.with_favorite(listed, options.favorite) else {
     name = options.favorite else panic("only a name can fail to match")
     fail Failure { exit_code: 2, message: "{options.catalog.path()}: no set named \"{name}\"" }
   }

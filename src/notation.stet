@@ -1,6 +1,7 @@
-// Reads stamps, perforations and watermarks as collectors write them, so that two spellings of the
-// same thing compare as equal.
+// Reads perforations and watermarks as collectors write them, so that two spellings of the same
+// variety compare as equal.
 import unicode
+import ./cell_text { is_only_marks, tidy }
 import ./stamps { Demand, Finding }
 
 pub type Feature = perforation | watermark
@@ -19,13 +20,6 @@ const fractions: List<(Text, Text)> = [
 
 const perf_words: List<Text> = ["perf.", "perf", "p.", "p"]
 const no_watermark_words: List<Text> = ["no watermark", "no wmk", "unwmk", "unwmkd"]
-
-// Puts the text on one line, with a single space between words and none at the ends. Invisible
-// characters, which often come with pasted text, are left out.
-pub fn tidy(text: Str) -> Text {
-  visible = unicode.split_where(text, unicode.is_default_ignorable).join("")
-  unicode.words(unicode.nfc(visible)).join(" ")
-}
 
 // Reads a cell of the inventory.
 pub fn read_finding(feature: Feature, cell: Str) -> Finding {
@@ -71,14 +65,6 @@ fn has_doubt(words: Str) -> Bool {
     or words.chars.any(c => c is '?' | '？' | '¿' | '؟')
     or words.contains("unknown")
     or words.contains("unidentified")
-}
-
-// A dash could mean "none" as well as "not checked", and a ditto mark could mean anything.
-pub fn is_only_marks(words: Str) -> Bool {
-  not words.is_empty() and words.chars.all(c => {
-    kind = unicode.category(c)
-    c == ' ' or kind.label.starts_with("P") or kind is :math_symbol | :modifier_symbol
-  })
 }
 
 fn sides(perforation: Str) -> List<Text> {

@@ -3,13 +3,6 @@ fn is_same(feature: Feature, owned: Str, listed: Str) -> Bool {
     and read_demand(feature, listed) == :exactly(found)
 }
 
-test tidy {
-  " GB \t\u{a0}12a\r\n" => "GB 12a"
-  "Co\u{302}te"         => "C\u{f4}te"
-  "12½"                 => "12½"
-  " \n"                 => ""
-}
-
 test "a perforation is the same however it's written" {
   expect is_same(:perforation, each("12½", "12 ½", "12 1/2", "12,5", "12.50", "Perf 12½"), "12.5")
   expect is_same(:perforation, each("14.0", "14x14", " 14 × 14 "), "14")

@@ -1,5 +1,6 @@
 // Compares the printed list with a model that tries every way of placing the copies. The model is
 // written from SPEC.md and README.md, and calls none of the program's code.
+import ./favorites
 import ./money { Amount, Money }
 import ./sheets
 
@@ -243,7 +244,7 @@ fn album_of(owned: [Owned], listed: [Listed], favorite: SetName?) -> Album {
     catalog.add("{slot.set_cell()},{slot.variety.cells("").join(",")},{optional},#{at}\n")
   }
 
-  slots = sheets.with_favorite(sheets.read_catalog(catalog), favorite.map(set => "{set.name}"))
+  slots = favorites.with_favorite(sheets.read_catalog(catalog), favorite.map(set => "{set.name}"))
     else panic("the favorite has a row")
   Album(sheets.read_inventory(inventory), slots)
 }

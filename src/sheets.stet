@@ -1,8 +1,9 @@
 // Reads the inventory, the catalog and the offers, which are CSV files with a row of headings.
 import csv
 import unicode
+import ./cell_text { is_only_marks, tidy }
 import ./money { Amount, amount_form }
-import ./notation { Feature, tidy }
+import ./notation { Feature }
 import ./stamps { Cells, Demand, Entry, Finding, Listing, Lot, Offer, Slot }
 
 pub data Mistake { line: Size, message: Text }
@@ -77,7 +78,7 @@ pub fn read_offers(text: Str) -> List<Offer> {
 }
 
 // Whether it can stand for a stamp, a set or a dealer, as a blank or a ditto mark can't.
-spec fn is_name(text: Str) -> Bool { not text.is_empty() and not notation.is_only_marks(text) }
+spec fn is_name(text: Str) -> Bool { not text.is_empty() and not is_only_marks(text) }
 
 // Names that differ only in case are one set or dealer, so all of its rows get the first one's
 // name.
@@ -89,27 +90,6 @@ fn Spellings.first(edit self, name: Str) -> Text {
   claim is_name(result)
 
   @by_key.get_or_insert(unicode.name_key(name), name)
-}
-
-// Marks the slots of the set that she names, if she names one. Returns none if there's no such set.
-pub fn with_favorite(take slots: List<Slot>, favorite: Text?) -> List<Slot>? {
-  claim if favorite is none { result == some(old slots) }
-  claim if favorite is some(name) {
-    (result is not none) == any slot in old slots { is_in_set_named(slot, name) }
-  }
-
-  claim if favorite is some(name) and result is some(marked) {
-    marked == (old slots).map(slot => Slot { ..slot, is_favorite: is_in_set_named(slot, name) })
-  }
-
-  name = favorite else return slots
-  key = unicode.name_key(tidy(name))
-  for edit slot in slots { slot.is_favorite = unicode.name_key(slot.listing.set) == key }
-  if slots.any(slot => slot.is_favorite) { slots } else { none }
-}
-
-pub spec fn is_in_set_named(slot: Slot, name: Str) -> Bool {
-  unicode.name_key(slot.listing.set) == unicode.name_key(tidy(name))
 }
 
 type Row { line: Size, columns: [Text], cells: List<Text> }
@@ -130,7 +110,7 @@ fn Row.name(self, column: Str) -> Str {
   claim if succeeds { is_name(result) }
 
   cell = @required(column)
-  if notation.is_only_marks(cell) {
+  if is_only_marks(cell) {
     fail @mistake("the {column} \"{cell}\" should be written out in full")
   }
 
