@@ -7,6 +7,7 @@ import ./favorites
 import ./money { Amount }
 import ./purchase { Purchase }
 import ./report
+import ./rows { Mistake }
 import ./sheets
 
 // Prints the stamps that a collection lacks, set by set, or what to buy from dealers' offers. The
@@ -40,7 +41,7 @@ Budget is FromText {
 
 data Failure { exit_code: u8, message: Text }
 
-fn load<T: Owned>(file: cli.File, parse: fn(Str) -> T fails sheets.Mistake) -> T {
+fn load<T: Owned>(file: cli.File, parse: fn(Str) -> T fails Mistake) -> T {
   contents = io.read(file.path()) catch e { fail Failure { exit_code: 2, message: e.unquoted() } }
   text = contents.utf8() else {
     line = first_garbled_line(contents)
