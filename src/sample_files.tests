@@ -185,3 +185,25 @@ pub fn Sheet.cells(self, row: DrawnRow) -> List<Text> {
 }
 
 pub fn Sheet.add(edit self, row: DrawnRow) -> Size { @add_row(row.gap, @cells(row)) }
+
+// A cell that has a quote of its own, which a spreadsheet would have doubled. CELL stands for what
+// the cell would have held.
+pub table Stray     | typed: Str {
+  ditto             | "\""
+  ditto_then_spaces | "\"  "
+  space_then_ditto  | " \""
+  opening           | "\"wide margins"
+  closing           | "block 2\""
+  before_cell       | "\"CELL"
+  after_cell        | "CELL\""
+}
+
+// A quote at the start of a cell, one at the end, and one that's both.
+pub const basic_strays: List<Stray> = [:opening, :closing, :ditto]
+
+// Types a row that has a stray quote in the cell at this position.
+pub fn Sheet.typed_with_stray(self, take cells: List<Text>, at: Int, stray: Stray) -> Text {
+  spoiled = stray.typed.replace("CELL", cells[at])
+  cells[at] = "STRAY"
+  @typed(cells).replace(@quoted("STRAY"), spoiled)
+}

@@ -1,9 +1,7 @@
 import ./sample_files {
-  DrawnRow, File, Gap, Layout, NotesColumn, Separator, Sheet, Words, catalog_headings,
-  inventory_headings, offer_headings, verdict,
+  DrawnRow, File, Gap, Layout, Sheet, Words, basic_strays, catalog_headings, inventory_headings,
+  offer_headings, verdict,
 }
-
-const joined = "a quote joins this row to the ones below; remove it, or put its cell on one line"
 
 test "each row of the inventory is a lot" {
   expect read_inventory("{inventory_headings}GB  12a , 14½,Star,3\nGB 12A,,?,0") == [
@@ -118,60 +116,6 @@ test "dealers that differ only in case are one, spelled as they first appear" {
   expect offers.map(offer => offer.dealer) == ["Émile", "Emile", "Émile"]
 }
 
-test "ditto marks that would make one cell of several rows are refused" {
-  noted = "stamp,perforation,watermark,quantity,notes\n"
-  expect verdict(:inventory, "{noted}GB 1,,,1,used\nGB 2,,,1,\"\nGB 3,,,1,\"\n") == "3: {joined}"
-  expect verdict(:catalog, "{catalog_headings}A,GB 1,1d,,,\nA,GB 2,\",14,,\nA,GB 3,\",16,,\n")
-    == "3: {joined}"
-  expect verdict(:inventory, "{noted}GB 1,\",,1,\nGB 2,\",,1,\"two\nlines\"\n") == "2: {joined}"
-  expect verdict(:inventory, "stamp,perforation,watermark,quantity,\"notes\nGB 1,,,1,2\"\n")
-    == "1: {joined}"
-}
-
-test "ditto marks are refused with either line end, also if the second row lacks a cell" {
-  lines: List<Text> = [
-    "stamp,perforation,watermark,quantity,notes", "US 3,,,1,\"", "US 4,,1,\"", "",
-  ]
-  expect verdict(:inventory, lines.join(each("\n", "\r\n"))) == "2: {joined}"
-}
-
-test "a space beside a ditto mark doesn't get it past" {
-  noted = "stamp,perforation,watermark,quantity,notes\n"
-  rows = each("US 3,,,1,\" \nUS 4,,1,\"\n", "US 3,,,1,\"\nUS 4,,1, \"\n")
-  expect verdict(:inventory, "{noted}{rows}") == "2: {joined}"
-}
-
-test "a stray quote is blamed on its own row, and not on the next one that has a quote" {
-  rows = "A,GB 1,\",,,\nA,GB 2,,,,\nA,GB 3,\"1d, red\",,,\n"
-  expect verdict(:catalog, "{catalog_headings}{rows}")
-    == "2: a quote runs on to line 4, where there's text after a cell's closing quote"
-}
-
-test "two rows are refused whichever of their cells are ditto marks" {
-  cells: List<Text> = ["A", "GB 1", "1d", "14", "Star", "no"]
-  for marks in 1..(1 << 12) {
-    typed = List.filled_by(12, at => if (marks >> at) % 2 == 1 { "\"" } else { cells[at % 6][..] })
-    rows = "{typed[..6].join(",")}\n{typed[6..].join(",")}\n"
-    expect verdict(:catalog, "{catalog_headings}{rows}") != "accepted"
-  }
-}
-
-test "a note or a description may have several lines, unless it has the file's separator" {
-  noted = "stamp|perforation|watermark|quantity|\"notes\n(private)\"\n"
-  inventory = "{noted}GB 1|||1|\"used, torn, thin, faded, cut\nLondon, 1990, £2\""
-  expect read_inventory(inventory.replace("|", ";")).size == 1
-  expect verdict(:inventory, inventory.replace("|", ",")) == "3: {joined}"
-
-  slot = "A|GB 1|\"1d, red, die II\nplates 1, 2, 3, 4\"|||"
-  expect read_catalog("{catalog_headings.replace(",", "|")}{slot}").size == 1
-  expect verdict(:catalog, "{catalog_headings}{slot.replace("|", ",")}") == "2: {joined}"
-}
-
-test "rows that end in a lone CR aren't swallowed either" {
-  expect verdict(:inventory, "stamp,quantity,perforation,watermark,\"notes\rUS 4,1,,,\rUS 5,1,\",,")
-    == "1: {joined}"
-}
-
 // A soft hyphen, a joiner of accents, a zero-width space, joiners, direction marks, a variation
 // selector and a byte-order mark.
 const invisible = "\u{ad}\u{34f}\u{200b}\u{200c}\u{200d}\u{2060}\u{200e}\u{200f}\u{202a}\u{202c}\u{2066}\u{fe0f}\u{feff}"
@@ -265,7 +209,7 @@ fn Sheet.mistyped(self, cells: List<Text>, slip: Slip) -> Text {
     :blank_name => @typed(@with_cell(cells, @columns[0], " "))
     :bad_value => @typed(@with_cell(cells, @file.strict_column(), "maybe"))
     :leading_quote => "GB 1\"{@typed(cells)}"
-    :stray_cell => @typed_with_stray(cells, each(0..cells.size), each(Stray.all))
+    :stray_cell => @typed_with_stray(cells, each(0..cells.size), each(basic_strays))
   }
 }
 
@@ -351,139 +295,5 @@ test "only a notes column may hold something that isn't read" (
   match unread.first() {
     some(line) => expect outcome.cut(':').0 == "{line}" and outcome.contains("no heading")
     none => expect outcome == "accepted"
-  }
-}
-
-// A cell that has a quote of its own, which a spreadsheet would have doubled.
-table Stray | typed: Str {
-  ditto     | "\""
-  opening   | "\"wide margins"
-  closing   | "block 2\""
-}
-
-// Types a row that has one in the given column.
-fn Sheet.typed_with_stray(self, take cells: List<Text>, column: Int, stray: Stray) -> Text {
-  cells[column] = "STRAY"
-  @typed(cells).replace(@quoted("STRAY"), stray.typed)
-}
-
-// Returns the sheet with the rows added, for each way to put a stray quote in the first and the
-// last.
-fn Sheet.with_strays(self, first: DrawnRow, between: DrawnRow?, last: DrawnRow) -> List<Text> {
-  middle = if between is some(row) { "\n{@typed(@cells(row))}" } else { "" }
-  var files = List<Text>()
-  for first_column in 0..@columns.size {
-    for last_column in 0..@columns.size {
-      for first_stray in Stray.all {
-        for last_stray in Stray.all {
-          opening = @typed_with_stray(@cells(first), first_column, first_stray)
-          closing = @typed_with_stray(@cells(last), last_column, last_stray)
-          files.push(@saved("{opening}{middle}{closing}"))
-        }
-      }
-    }
-  }
-
-  files
-}
-
-test "stray quotes in two rows of a drawn file never hide a row" (
-  layouts: [Layout; 3],
-  first: DrawnRow,
-  between: DrawnRow?,
-  last: DrawnRow,
-) {
-  sheet = Sheet(each(File.all), each(layouts), first.gap)
-  for text in sheet.with_strays(first, between, last) {
-    expect verdict(sheet.file, text) != "accepted"
-  }
-}
-
-// Returns the files of two rows that each have one ditto mark, at any place, and otherwise just
-// ones. Either row may have a cell too few or too many.
-fn Sheet.with_dittos(self, first_ditto: Str, last_ditto: Str) -> List<Text> {
-  var files = List<Text>()
-  for first in @ditto_rows(first_ditto) {
-    for last in @ditto_rows(last_ditto) { files.push(@saved("{first}{last}")) }
-  }
-
-  files
-}
-
-fn Sheet.ditto_rows(self, ditto: Str) -> List<Text> {
-  var rows = List<Text>()
-  for width in @columns.size - 1..=@columns.size + 1 {
-    for column in 0..width {
-      cells = List.filled_by(width, at => if at == column { ditto } else { "1" })
-      rows.push("{cells.join(@layout.separator.text)}\n")
-    }
-  }
-
-  rows
-}
-
-test "ditto marks in two rows never hide a row, even if the rows have the wrong number of cells" {
-  layout = Layout {
-    separator: each(Separator.all),
-    notes: each(NotesColumn.absent, :last),
-    first_column: each(0, 4),
-    has_capital_headings: true,
-    has_crlf: each(false, true),
-    ends_last_line: each(false, true),
-  }
-
-  dittos: List<Text> = ["\"", "\"  ", " \""]
-  (first, last) = (each(dittos), each(dittos))
-  sheet = Sheet(each(File.all), layout)
-  for text in sheet.with_dittos(first, last) { expect verdict(sheet.file, text) != "accepted" }
-}
-
-// Returns the ways to type these cells with a stray quote in one of them, and perhaps a cell too
-// few or too many. The quote is a ditto mark, or is added to the cell by `spoil`.
-fn Separator.stray_lines(self, cells: List<Text>, spoil: fn(Str) -> Text) -> List<Text> {
-  var lines = List<Text>()
-  for typed in [copy cells[1..], cells, cells + [""]] {
-    for at, cell in typed {
-      for stray in ["\"", spoil(cell)] {
-        lines.push("{(typed[..at] + [stray] + typed[at + 1..]).join(@text)}\n")
-      }
-    }
-  }
-
-  lines
-}
-
-test "a whole row between stray quotes is never swallowed, whatever their own lines hold" {
-  (file, separator) = (each(File.all), each(Separator.all))
-  var sheet = Sheet(file, Layout { separator, has_crlf: each(false, true) })
-  row = sheet.plain_cells("mint")
-  (first, line) = each((row, 2), (sheet.columns, 1))
-  if line == 1 { sheet.text.clear() }
-
-  for opening in separator.stray_lines(first, cell => "\"{cell}") {
-    for closing in separator.stray_lines(row, cell => "{cell}\"") {
-      text = sheet.saved("{opening}{sheet.typed(row)}{closing}")
-      expect verdict(file, text) == "{line}: {joined}"
-    }
-  }
-}
-
-test "just the cells of several lines that have the separator, or a break at both ends, are refused" {
-  separator = each(Separator.all)
-  pieces: List<Text> = ["", "note", " ", "\n", "\r", ",", ";", "\t", "|"]
-  pairs = pieces.flat_map(first => pieces.map(second => first + second))
-  for cell in pairs.flat_map(first => pairs.map(second => first + second)) {
-    lines = cell.replace("\r", "\n").split('\n').list()
-    has_bare_ends = [lines[0], lines[lines.size - 1]].all(line => line.replace(" ", "") == "")
-    is_refused = lines.size > 1 and (cell.contains(separator.text) or has_bare_ends)
-
-    headings = inventory_columns.join(separator.text) + separator.text
-    row = "GB 1,,,1,".replace(",", separator.text)
-    expect verdict(:inventory, "{headings}notes\n{row}\"{cell}\"\n{row}")
-      == if is_refused { "2: {joined}" } else { "accepted" }
-
-    // The same goes for a heading, and for a row that has nothing else.
-    expect (verdict(:inventory, "{headings}\"{cell}\"\n") == "1: {joined}") == is_refused
-    expect (verdict(:inventory, "{headings}\n\"{cell}\"\n") == "2: {joined}") == is_refused
   }
 }
