@@ -6,21 +6,14 @@ import ./album { Album }
 import ./hints { Hints, are_worth_a_look }
 import ./purchase { Item, Purchase, cost }
 import ./stamps { Demand, Finding, Offer, Slot }
-import ./wants { Tally, Wants }
+import ./summary { Section, Summary, Tally }
 
 const headings: List<Text> = ["Stamp", "Description", "Perforation", "Watermark"]
 const item_headings: List<Text> = ["Line", "Stamp", "Perforation", "Watermark", "Copies", "Each"]
 
 pub fn want_list(album: Album) -> Text {
-  wants = Wants(album)
-  hints = Hints(album)
-  var text = ""
-  for section in wants.sections {
-    text.add("{section.set}: missing {tally_text(section.tally)}\n")
-    for line in stamp_lines(section.wanted, hints) { text.add("  {line}\n") }
-    text.add("\n")
-  }
-
+  wants = Summary.of_missing(album)
+  var text = sections_text(wants, Hints(album), section => "missing {tally_text(section.tally)}")
   if album.slots.is_empty() {
     text.add("The catalog has no slots.\n")
   } else {
@@ -33,7 +26,7 @@ pub fn want_list(album: Album) -> Text {
 pub fn shopping_list(purchase: Purchase) -> Text {
   if purchase.before.slots.is_empty() { return want_list(purchase.before) }
   items = purchase.items.sorted_by(item => item.offer.lot.entry.line)
-  gains = Wants.met(purchase.gained, purchase.after)
+  gains = Summary.of_gains(purchase)
   hints = Hints(purchase.before)
   var text = ""
   for dealer, offered in items.group_by(item => item.offer.dealer) {
@@ -44,16 +37,23 @@ pub fn shopping_list(purchase: Purchase) -> Text {
     text.add("\n")
   }
 
-  for section in gains.sections {
-    text.add("{section.set}: {gains_text(section.wanted, section.tally)}\n")
-    for line in stamp_lines(section.wanted, hints) { text.add("  {line}\n") }
-    text.add("\n")
-  }
-
+  text.add(sections_text(gains, hints, section => gains_text(section.shown, section.tally)))
   text.add(worth_a_look_text(items, purchase.before))
   text.add("{spending_text(purchase)}\n")
   text.add("In all: {gains_text(purchase.gained, gains.tally)}\n")
   printable(text)
+}
+
+// Each set gets its name and headline, and then a table of its stamps.
+fn sections_text(summary: Summary, hints: Hints, headline: fn(Section) -> Text) -> Text {
+  var text = ""
+  for section in summary.sections {
+    text.add("{section.set}: {headline(section)}\n")
+    for line in stamp_lines(section.shown, hints) { text.add("  {line}\n") }
+    text.add("\n")
+  }
+
+  text
 }
 
 fn printable(text: Str) -> Text {
@@ -93,11 +93,11 @@ fn tally_text(tally: Tally) -> Text {
 }
 
 // Returns a table of the stamps, with each one's hints below its row.
-fn stamp_lines(wanted: [Slot], hints: Hints) -> List<Text> {
-  aligned = unicode.format_table([headings] + wanted.map(cells), [])
+fn stamp_lines(shown: [Slot], hints: Hints) -> List<Text> {
+  aligned = unicode.format_table([headings] + shown.map(cells), [])
   rows = aligned.lines()
   var lines: List<Text> = [rows[0]]
-  for at, slot in wanted {
+  for at, slot in shown {
     lines.push(rows[at + 1])
     for hint in hints.about(slot) { lines.push("    {hint}") }
   }
