@@ -109,8 +109,8 @@ fn cells(slot: Slot) -> List<Text> {
   var row: List<Text> = [
     slot.stamp,
     slot.listing.description,
-    demand_text(slot.perforation, slot.listing.perforation),
-    demand_text(slot.watermark, slot.listing.watermark),
+    demand_text(slot.perforation, slot.listing.spelling.perforation),
+    demand_text(slot.watermark, slot.listing.spelling.watermark),
   ]
 
   if slot.is_optional { row.push("(optional)") }
@@ -131,8 +131,8 @@ fn item_cells(item: Item) -> List<Text> {
   [
     "{offer.lot.entry.line}",
     offer.lot.stamp,
-    finding_text(offer.lot.perforation, offer.perforation),
-    finding_text(offer.lot.watermark, offer.watermark),
+    finding_text(offer.lot.perforation, offer.lot.entry.spelling.perforation),
+    finding_text(offer.lot.watermark, offer.lot.entry.spelling.watermark),
     "{item.copies}",
     "{offer.price}",
   ]

@@ -4,7 +4,7 @@ import ./cell_text { is_only_marks }
 import ./money { Amount, amount_form }
 import ./notation { Feature }
 import ./rows { Row, read_rows }
-import ./stamps { Cells, Demand, Entry, Finding, Listing, Lot, Offer, Slot }
+import ./stamps { Demand, Entry, Finding, Listing, Lot, Offer, Slot, Spelling }
 
 const inventory_columns: List<Text> = ["stamp", "perforation", "watermark", "quantity"]
 
@@ -40,7 +40,7 @@ pub fn read_catalog(text: Str) -> List<Slot> {
     every slot in result { is_name(slot.stamp) and is_name(slot.listing.set) }
   }
 
-  var set_names = Spellings {}
+  var set_names = FirstNames {}
   read_rows(text, catalog_columns).map(row => Slot {
     stamp: name_in(row, "stamp"),
     perforation: demand_in(row, :perforation),
@@ -50,8 +50,7 @@ pub fn read_catalog(text: Str) -> List<Slot> {
       line: row.line,
       set: set_names.first(name_in(row, "set")),
       description: row.cell("description"),
-      perforation: row.cell("perforation"),
-      watermark: row.cell("watermark"),
+      spelling: spelling_in(row),
     },
   })
 }
@@ -65,13 +64,11 @@ pub fn read_offers(text: Str) -> List<Offer> {
     every offer in result { is_name(offer.lot.stamp) and is_name(offer.dealer) }
   }
 
-  var dealers = Spellings {}
+  var dealers = FirstNames {}
   read_rows(text, offer_columns).map(row => Offer {
     dealer: dealers.first(name_in(row, "dealer")),
     lot: lot_in(row),
     price: price_in(row),
-    perforation: row.cell("perforation"),
-    watermark: row.cell("watermark"),
   })
 }
 
@@ -80,10 +77,10 @@ spec fn is_name(text: Str) -> Bool { not text.is_empty() and not is_only_marks(t
 
 // Names that differ only in case are one set or dealer, so all of its rows get the first one's
 // name.
-type Spellings { by_key: Map<Text, Text> = Map() }
+type FirstNames { by_key: Map<Text, Text> = Map() }
   claim every _, name in @by_key { is_name(name) }
 
-fn Spellings.first(edit self, name: Str) -> Text {
+fn FirstNames.first(edit self, name: Str) -> Text {
   proved require is_name(name)
   claim is_name(result)
 
@@ -110,18 +107,17 @@ fn name_in(row: Row, column: Str) -> Str {
 fn lot_in(row: Row) -> Lot {
   claim if succeeds { is_name(result.stamp) }
 
-  (perforation, perforation_words) = finding_in(row, :perforation)
-  (watermark, watermark_words) = finding_in(row, :watermark)
   Lot {
     stamp: name_in(row, "stamp"),
-    perforation,
-    watermark,
+    perforation: finding_in(row, :perforation),
+    watermark: finding_in(row, :watermark),
     quantity: quantity_in(row),
-    entry: Entry {
-      line: row.line,
-      words: Cells { perforation: perforation_words, watermark: watermark_words },
-    },
+    entry: Entry { line: row.line, spelling: spelling_in(row) },
   }
+}
+
+fn spelling_in(row: Row) -> Spelling {
+  Spelling { perforation: row.cell("perforation"), watermark: row.cell("watermark") }
 }
 
 fn quantity_in(row: Row) -> Size {
@@ -139,12 +135,8 @@ fn price_in(row: Row) -> Amount {
   money.read_amount(cell) else fail row.mistake("the price \"{cell}\" should be {amount_form}")
 }
 
-// Also returns the cell, if it's compared as words.
-fn finding_in(row: Row, feature: Feature) -> (Finding, Text?) {
-  cell = row.cell(feature.name)
-  finding = notation.read_finding(feature, cell)
-  words: Text? = if notation.is_words(feature, finding) { cell } else { none }
-  (finding, words)
+fn finding_in(row: Row, feature: Feature) -> Finding {
+  notation.read_finding(feature, row.cell(feature.name))
 }
 
 fn demand_in(row: Row, feature: Feature) -> Demand {

@@ -10,14 +10,14 @@ test "each row of the inventory is a lot" {
       perforation: :identified("14.5"),
       watermark: :identified("star"),
       quantity: 3,
-      entry: Entry { line: 2, words: Cells { watermark: "Star" } },
+      entry: Entry { line: 2, spelling: Spelling { perforation: "14½", watermark: "Star" } },
     },
     Lot {
       stamp: "GB 12A",
       perforation: :unidentified,
       watermark: :unidentified,
       quantity: 0,
-      entry: Entry { line: 3 },
+      entry: Entry { line: 3, spelling: Spelling { watermark: "?" } },
     },
   ]
 }
@@ -29,7 +29,12 @@ test "each row of the catalog is a slot, which keeps the catalog's words" {
       perforation: :exactly("14.5"),
       watermark: :whichever,
       is_optional: true,
-      listing: Listing { line: 3, set: "Reds", description: "1d, red", perforation: "14½" },
+      listing: Listing {
+        line: 3,
+        set: "Reds",
+        description: "1d, red",
+        spelling: Spelling { perforation: "14½" },
+      },
     },
   ]
 }
@@ -147,8 +152,12 @@ fn DrawnRow.lot(self, line: Size) -> Lot {
     perforation: if @has_gauge { :identified("12.5") } else { :unidentified },
     watermark: if @has_star { :identified("star") } else { :unidentified },
     quantity: @quantity,
-    entry: Entry { line, words: if @has_star { Cells { watermark: "Star" } } else { Cells {} } },
+    entry: Entry { line, spelling: @spelling(:inventory) },
   }
+}
+
+fn DrawnRow.spelling(self, file: File) -> Spelling {
+  Spelling { perforation: @cell(file, "perforation"), watermark: @cell(file, "watermark") }
 }
 
 fn DrawnRow.slot(self, line: Size) -> Slot {
@@ -161,21 +170,14 @@ fn DrawnRow.slot(self, line: Size) -> Slot {
       line,
       set: @set_or_dealer.tidied,
       description: @description.tidied,
-      perforation: @cell(:catalog, "perforation"),
-      watermark: @cell(:catalog, "watermark"),
+      spelling: @spelling(:catalog),
     },
   }
 }
 
 // An offer has the lot that the inventory would have.
 fn DrawnRow.offer(self, line: Size) -> Offer {
-  Offer {
-    dealer: @set_or_dealer.tidied,
-    lot: @lot(line),
-    price: money.Money(@whole_price) + 0.5,
-    perforation: @cell(:offers, "perforation"),
-    watermark: @cell(:offers, "watermark"),
-  }
+  Offer { dealer: @set_or_dealer.tidied, lot: @lot(line), price: money.Money(@whole_price) + 0.5 }
 }
 
 test "every row of a drawn file is exactly one lot, slot or offer, which knows its line" (

@@ -1,6 +1,7 @@
 // Finds the row of the inventory that may be a missing stamp, but for a slip in how it's written.
 import unicode
-import ./stamps { Cells, Demand, Finding, Lot, Slot }
+import ./notation { Feature, is_words }
+import ./stamps { Demand, Finding, Lot, Slot }
 
 // The rows whose stamp is in no catalog row.
 pub type Strays {
@@ -68,11 +69,15 @@ expect bare_name("CÔTE 1") == bare_name("côte1")
 expect bare_name("Cote 1") != bare_name("Côte 1")
 expect bare_name("GB 1/2") != bare_name("GB 12")
 
+// Which of a row's two varieties are unfamiliar: compared as words, and demanded by no slot, for
+// any stamp, in the same column.
+data Unfamiliar { in_perforation: Bool = false, in_watermark: Bool = false }
+
 // The rows that have an unfamiliar variety.
 pub type Oddities {
   pub readonly lots: [Lot],
   pub readonly slots: [Slot],
-  unfamiliar: List<Cells>,          // For each lot.
+  unfamiliar: List<Unfamiliar>,     // For each lot.
   by_stamp: Map<Text, List<Size>>,  // The positions of just the lots that have any.
 }
   claim @unfamiliar.size == @lots.size, lists_oddities(@by_stamp, @lots, @unfamiliar, @lots.size)
@@ -81,14 +86,14 @@ pub type Oddities {
 spec fn lists_oddities(
   by_stamp: Map<Text, List<Size>>,
   lots: [Lot],
-  unfamiliar: [Cells],
+  unfamiliar: [Unfamiliar],
   count: Int,
 ) -> Bool {
   (every _, positions in by_stamp {
     positions.is_sorted() and every at in positions { at < count }
   })
     and (every at in 0..count {
-      if unfamiliar[at] != Cells {} {
+      if unfamiliar[at] != Unfamiliar {} {
         by_stamp.get(lots[at].stamp) is some(positions) and positions.has(at)
       }
     })
@@ -97,12 +102,12 @@ spec fn lists_oddities(
 pub fn Oddities.new(lots: [Lot], slots: [Slot]) -> Oddities {
   claim result.lots == lots, result.slots == slots
 
-  unfamiliar = unfamiliar_cells(lots, slots)
+  unfamiliar = find_unfamiliar(lots, slots)
   var by_stamp = Map<Text, List<Size>>()
   for at, lot in lots {
     invariant lists_oddities(by_stamp, lots, unfamiliar, at)
 
-    if unfamiliar[at] != Cells {} { by_stamp.get_or_insert(lot.stamp, []).push(at) }
+    if unfamiliar[at] != Unfamiliar {} { by_stamp.get_or_insert(lot.stamp, []).push(at) }
   }
 
   Oddities { lots, slots, unfamiliar, by_stamp }
@@ -132,8 +137,7 @@ pub fn Oddities.may_misspell(self, at: Size, missing: Slot) -> Bool {
   misspelled_cell(@lots[at], @unfamiliar[at], missing) is not none
 }
 
-// For each lot, those of its words that no slot, for any stamp, demands in the same column.
-fn unfamiliar_cells(lots: [Lot], slots: [Slot]) -> List<Cells> {
+fn find_unfamiliar(lots: [Lot], slots: [Slot]) -> List<Unfamiliar> {
   claim result.size == lots.size
   claim every at, lot in lots { are_unfamiliar(result[at], lot, slots) }
 
@@ -151,17 +155,18 @@ fn unfamiliar_cells(lots: [Lot], slots: [Slot]) -> List<Cells> {
     watermarks.add(slot.watermark)
   }
 
-  lots.map(lot => Cells {
-    perforation: unless_demanded(lot.entry.words.perforation, lot.perforation, perforations),
-    watermark: unless_demanded(lot.entry.words.watermark, lot.watermark, watermarks),
+  lots.map(lot => Unfamiliar {
+    in_perforation: is_unfamiliar(:perforation, lot.perforation, perforations),
+    in_watermark: is_unfamiliar(:watermark, lot.watermark, watermarks),
   })
 }
 
-fn unless_demanded(cell: Text?, finding: Finding, demands: Set<Demand>) -> Text? {
-  if finding is :identified(key) and demands.has(:exactly(key)) { none } else { cell }
+fn is_unfamiliar(feature: Feature, finding: Finding, demands: Set<Demand>) -> Bool {
+  if finding is :identified(key) and demands.has(:exactly(key)) { return false }
+  is_words(feature, finding)
 }
 
-spec fn are_unfamiliar(cells: Cells, lot: Lot, slots: [Slot]) -> Bool {
+spec fn are_unfamiliar(found: Unfamiliar, lot: Lot, slots: [Slot]) -> Bool {
   knows_perforation = any slot in slots {
     slot.perforation is :exactly(key) and lot.perforation == :identified(key)
   }
@@ -170,26 +175,26 @@ spec fn are_unfamiliar(cells: Cells, lot: Lot, slots: [Slot]) -> Bool {
     slot.watermark is :exactly(key) and lot.watermark == :identified(key)
   }
 
-  cells.perforation == (if knows_perforation { none } else { lot.entry.words.perforation })
-    and cells.watermark == (if knows_watermark { none } else { lot.entry.words.watermark })
+  found.in_perforation == (not knows_perforation and is_words(:perforation, lot.perforation))
+    and found.in_watermark == (not knows_watermark and is_words(:watermark, lot.watermark))
 }
 
 // Returns the unfamiliar cell that may be all that keeps these copies out of the slot.
-fn misspelled_cell(lot: Lot, unfamiliar: Cells, missing: Slot) -> Text? {
+fn misspelled_cell(lot: Lot, unfamiliar: Unfamiliar, missing: Slot) -> Text? {
   // She's never pointed to another stamp, or to one that she doesn't have.
   claim if result is not none { lot.stamp == missing.stamp and lot.quantity > 0 }
 
-  cell = if missing.perforation is :exactly(_) and unfamiliar.perforation is some(words) {
-    words
-  } else if missing.watermark is :exactly(_) and unfamiliar.watermark is some(words) {
-    words
+  cell = if missing.perforation is :exactly(_) and unfamiliar.in_perforation {
+    lot.entry.spelling.perforation
+  } else if missing.watermark is :exactly(_) and unfamiliar.in_watermark {
+    lot.entry.spelling.watermark
   } else {
     return none
   }
 
   could_fit = lot.quantity > 0
-    and (unfamiliar.perforation is not none or missing.perforation.could_be_met_by(lot.perforation))
-    and (unfamiliar.watermark is not none or missing.watermark.could_be_met_by(lot.watermark))
+    and (unfamiliar.in_perforation or missing.perforation.could_be_met_by(lot.perforation))
+    and (unfamiliar.in_watermark or missing.watermark.could_be_met_by(lot.watermark))
     and lot.stamp == missing.stamp
   if could_fit { cell } else { none }
 }

@@ -16,20 +16,17 @@ pub data Lot {
   entry: Entry = Entry {},
 }
 
-// Where its file has a lot, and those of its varieties that are compared as words. None of this
-// affects which slots it fits.
-pub data Entry { line: Size = 0, words: Cells = Cells {} }
+// Where its file has a lot, and in what words. None of this affects which slots it fits.
+pub data Entry { line: Size = 0, spelling: Spelling = Spelling {} }
 
-// Some of a lot's varieties, as she spelled them.
-pub data Cells { perforation: Text? = none, watermark: Text? = none }
+// A row's perforation and watermark as its file spells them, for showing to her.
+pub data Spelling { perforation: Text = "", watermark: Text = "" }
 
 // One line of the dealers' offers: a lot, of which she may buy any number of copies.
 pub data Offer {
   dealer: Text,
   lot: Lot,
-  price: Amount,           // For each copy.
-  perforation: Text = "",  // As the offer spells them.
-  watermark: Text = "",
+  price: Amount,  // For each copy.
 }
 
 // One line of the catalog: a place for a single copy.
@@ -47,8 +44,7 @@ pub data Listing {
   line: Size = 0,
   set: Text = "",
   description: Text = "",
-  perforation: Text = "",
-  watermark: Text = "",
+  spelling: Spelling = Spelling {},
 }
 
 table Demand.is_met_by(self, finding: Finding) -> Bool {
