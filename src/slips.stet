@@ -22,16 +22,14 @@ spec fn is_stray(lot: Lot, name: Str, slots: [Slot]) -> Bool {
 pub fn Strays.new(lots: [Lot], slots: [Slot]) -> Strays {
   claim result.lots == lots, result.slots == slots
 
-  listed = Set.of(slots.map(slot => slot.stamp[..]))
+  is_unlisted = are_unlisted(lots, slots)
   var first_by_name = Map<Text, Size>()
   for at, lot in lots {
     invariant every name: Text {
       first_by_name.get(name) == lots[..at].find_where(done => is_stray(done, name, slots))
     }
 
-    if lot.quantity > 0 and not listed.has(lot.stamp) {
-      _ = first_by_name.get_or_insert(bare_name(lot.stamp), at)
-    }
+    if is_unlisted[at] { _ = first_by_name.get_or_insert(bare_name(lot.stamp), at) }
   }
 
   Strays { lots, slots, first_by_name }
@@ -51,11 +49,15 @@ pub fn are_misnamed(lots: [Lot], slots: [Slot], missing: [Slot]) -> List<Bool> {
     result[at] == any slot in missing { is_stray(lot, bare_name(slot.stamp), slots) }
   }
 
-  listed = Set.of(slots.map(slot => slot.stamp[..]))
+  is_unlisted = are_unlisted(lots, slots)
   names = Set.of(missing.map(slot => bare_name(slot.stamp)))
-  lots.map(
-    lot => lot.quantity > 0 and not listed.has(lot.stamp) and names.has(bare_name(lot.stamp))
-  )
+  List.filled_by(lots.size, at => is_unlisted[at] and names.has(bare_name(lots[at].stamp)))
+}
+
+// For each lot, whether it has copies of a stamp that's in no catalog row.
+fn are_unlisted(lots: [Lot], slots: [Slot]) -> List<Bool> {
+  listed = Set.of(slots.map(slot => slot.stamp[..]))
+  lots.map(lot => lot.quantity > 0 and not listed.has(lot.stamp))
 }
 
 // A stamp's name without its letter case, spaces, hyphens and full stops.
