@@ -1,4 +1,6 @@
 // Places a collection's copies in a catalog's slots.
+part proofs/album
+
 import ./matching { copies_used, filled_count, filled_from_first }
 import ./stamps { Demand, Lot, Slot }
 
@@ -107,129 +109,36 @@ pub fn Album.new(take lots: List<Lot>, take slots: List<Slot>) -> Album {
   claim if is_in_rank_order(old slots) { result.slots == old slots }
 
   slots.sort_by_int(rank)
-  prove is_in_rank_order(slots)
-
   problem = matching_problem(lots, slots)
   lot_of = matching.assign(problem)
 
-  // The mandatory slots come first, and the matching fills as many as it can of any first slots.
-  spec mandatory = slots.find_where(slot => slot.is_optional) else slots.size
-  prove every at, slot in slots { slot.is_optional == (at >= mandatory) }
-  prove every other: List<Size?> {
-    if is_placement(lots, slots, other) {
-      mandatory_filled(slots, other) <= mandatory_filled(slots, lot_of)
-        and filled_count(other) <= filled_count(lot_of)
-    }
-  } by {
-    prove problem.allows(other)
-
-    // The matching's claim, for the mandatory slots and then for all of them.
-    prove filled_count(other[..mandatory]) <= filled_count(lot_of[..mandatory])
-    prove filled_count(other[..slots.size]) <= filled_count(lot_of[..slots.size])
-    mandatory_come_first(slots, other, mandatory)
-    mandatory_come_first(slots, lot_of, mandatory)
-  }
-
-  prove every other: List<Size?> {
-    if is_placement(lots, slots, other) {
-      every last in slots {
-        filled_down_to(last, slots, other) <= filled_down_to(last, slots, lot_of)
-      }
-    }
-  } by {
-    prove problem.allows(other)
-    prove every last in slots {
-      filled_down_to(last, slots, other) <= filled_down_to(last, slots, lot_of)
-    } by {
-      spec count = slots.find_where(slot => outranks(last, slot)) else slots.size
-      prove every at, slot in slots { outranks(last, slot) == (at >= count) }
-      prove filled_count(other[..count]) <= filled_count(lot_of[..count])
-      higher_come_first(last, slots, other, count)
-      higher_come_first(last, slots, lot_of, count)
-    }
-  }
-
-  // The favorite's slots come first among the mandatory ones, and again among the optional ones.
-  spec first_end =
-    slots.find_where(slot => slot.is_optional or not slot.is_favorite) else slots.size
-  spec second_end =
-    slots.find_where(slot => slot.is_optional and not slot.is_favorite) else slots.size
-  prove first_end <= mandatory <= second_end
-  prove every at, slot in slots {
-    slot.is_favorite == (at < first_end or mandatory <= at < second_end)
-  }
-
-  prove every other: List<Size?> {
-    if is_placement(lots, slots, other) {
-      favorite_filled(slots, other) <= favorite_filled(slots, lot_of)
-        or mandatory_filled(slots, other) < mandatory_filled(slots, lot_of)
-    }
-  } by {
-    // The matching's claim, as far as the end of each of those two runs.
-    prove filled_count(other[..first_end]) <= filled_count(lot_of[..first_end])
-      and filled_count(other[..second_end]) <= filled_count(lot_of[..second_end])
-    favorites_come_first(slots, other, first_end, mandatory, second_end)
-    favorites_come_first(slots, lot_of, first_end, mandatory, second_end)
-  }
+  proof fills_most_mandatory(lots, slots, lot_of)
+  proof fills_most_by_rank(lots, slots, lot_of)
+  proof fills_most_favorites(lots, slots, lot_of)
 
   Album { lots, slots, lot_of }
 }
 
-proof fn favorites_come_first(
-  slots: [Slot],
-  lot_of: [Size?],
-  first_end: Int,
-  mandatory: Int,
-  second_end: Int,
-) {
-  require lot_of.size == slots.size, 0 <= first_end <= mandatory <= second_end <= slots.size
-  require every at, slot in slots {
-    slot.is_favorite == (at < first_end or mandatory <= at < second_end)
-  }
-
-  claim favorite_filled(slots, lot_of)
-    == filled_count(lot_of[..first_end])
-      + filled_count(lot_of[..second_end])
-      - filled_count(lot_of[..mandatory])
-
-  prove every end in 0..=slots.size {
-    range_list(0, end).count(at => slots[at].is_favorite and lot_of.get(at) is some(some(_)))
-      == filled_count(lot_of[..min(end, first_end)])
-        + filled_count(lot_of[..min(end, second_end)])
-        - filled_count(lot_of[..min(end, mandatory)])
-  }
+// The four groups of slots, in the order that they get copies.
+table group(is_optional: Bool, is_favorite: Bool) -> Int {
+  false | true  => 0
+  false | false => 1
+  true  | true  => 2
+  true  | false => 3
 }
 
-proof fn higher_come_first(last: Slot, slots: [Slot], lot_of: [Size?], count: Int) {
-  require lot_of.size == slots.size, 0 <= count <= slots.size
-  require every at, slot in slots { outranks(last, slot) == (at >= count) }
-  claim filled_down_to(last, slots, lot_of) == filled_count(lot_of[..count])
-
-  prove every end in 0..=slots.size {
-    range_list(0, end)
-        .count(at => not outranks(last, slots[at]) and lot_of.get(at) is some(some(_)))
-      == filled_count(lot_of[..min(end, count)])
-  }
-}
-
-pub proof fn mandatory_come_first(slots: [Slot], lot_of: [Size?], mandatory: Int) {
-  require lot_of.size == slots.size, 0 <= mandatory <= slots.size
-  require every at, slot in slots { slot.is_optional == (at >= mandatory) }
-  claim mandatory_filled(slots, lot_of) == filled_count(lot_of[..mandatory])
-
-  prove every end in 0..=slots.size {
-    range_list(0, end).count(at => not slots[at].is_optional and lot_of.get(at) is some(some(_)))
-      == filled_count(lot_of[..min(end, mandatory)])
-  }
-}
-
+const tiers_per_group = 3       // A slot leaves 0, 1 or 2 of its features open.
 const lines_per_tier = 1 << 57  // More than any Size.
 
-// When there aren't enough copies, the lower rank wins, which within a tier is the earlier line.
-// A slot that demands more goes first, so that what's left to buy is the one that's easier to find.
+// When there aren't enough copies, the lower rank wins. Mandatory slots come before optional ones,
+// and within each of those the favorite's come first. Next, a slot that demands more goes first, so
+// that what's left to buy is the one that's easier to find. Last, the earlier line wins.
+//
+// The group, the open features and the line are packed like the digits of one number, since that
+// sorts faster than a tuple.
 fn rank(slot: Slot) -> Int {
-  freedom = Int(slot.perforation is :whichever) + Int(slot.watermark is :whichever)
-  tier = 6 * Int(slot.is_optional) + 3 * Int(not slot.is_favorite) + freedom
+  open_features = Int(slot.perforation is :whichever) + Int(slot.watermark is :whichever)
+  tier = group(slot.is_optional, slot.is_favorite) * tiers_per_group + open_features
   tier * lines_per_tier + slot.listing.line
 }
 
