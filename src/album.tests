@@ -32,7 +32,7 @@ test "when sets compete for a copy, the earlier slot wins" {
   expect sets_left_short([lot("common", 2)], slots) == ["C"]
 }
 
-test "but a slot that demands the variety beats one that accepts any" {
+test "a slot that demands the variety beats one that accepts any" {
   expect sets_left_short([lot("rare")], [any_variety("A"), demanding("rare", "B")]) == ["A"]
 }
 

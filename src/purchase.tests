@@ -1,3 +1,4 @@
+import ./sample_files { catalog_headings, inventory_headings, offer_headings }
 import ./sheets
 import ./stamps { Demand, Entry, Finding, Listing }
 
@@ -8,11 +9,11 @@ fn Purchase.copies_by_row(self) -> List<Size> {
 
 fn bought(owned: Str, listed: Str, offered: Str, budget: Amount? = none) -> List<Size> {
   before = Album(
-    sheets.read_inventory("stamp,perforation,watermark,quantity\n{owned}"),
-    sheets.read_catalog("set,stamp,description,perforation,watermark,optional\n{listed}"),
+    sheets.read_inventory("{inventory_headings}{owned}"),
+    sheets.read_catalog("{catalog_headings}{listed}"),
   )
 
-  offers = sheets.read_offers("dealer,stamp,perforation,watermark,quantity,price\n{offered}")
+  offers = sheets.read_offers("{offer_headings}{offered}")
   Purchase(before, offers, budget).copies_by_row()
 }
 

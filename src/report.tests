@@ -2,6 +2,7 @@
 // written from SPEC.md and README.md, and calls none of the program's code.
 import ./favorites
 import ./money { Amount, Money }
+import ./sample_files { inventory_headings }
 import ./sheets
 
 type Trait = blank | first | second | third
@@ -233,7 +234,7 @@ fn each_favorite(listed: [Listed]) -> SetName? {
 }
 
 fn album_of(owned: [Owned], listed: [Listed], favorite: SetName?) -> Album {
-  var inventory = "stamp,perforation,watermark,quantity\n"
+  var inventory = "{inventory_headings}"
   for lot in owned {
     inventory.add("{lot.stamp()},{lot.perforation()},{lot.watermark()},{lot.quantity}\n")
   }
@@ -281,21 +282,21 @@ fn expect_one_stamp(owned: [Owned], listed: [Listed]) {
   )
 }
 
-test "and so it is when every slot competes for the same stamp" (
+test "the want list is that of a best placement when every slot competes for the same stamp" (
   owned: [Owned; 3],
   listed: [Listed; 6],
 ) {
   expect_one_stamp(owned, listed)
 }
 
-test "and so it is when she has made slips, which get hints but fill nothing" (
+test "the want list has hints for her slips, which fill nothing" (
   owned: [Owned; 5],
   listed: [Listed; 3],
 ) {
   expect_model(owned.map(lot => lot), listed.map(slot => slot))
 }
 
-test "and so it is when every row is for the same stamp, and few varieties are demanded" (
+test "the want list has the right hints when one stamp has many rows, and few varieties are demanded" (
   owned: [Owned; 4],
   listed: [Listed; 2],
 ) {
@@ -303,7 +304,7 @@ test "and so it is when every row is for the same stamp, and few varieties are d
 }
 
 test "a long set has each missing stamp once, above its own hint" {
-  var inventory = "stamp,perforation,watermark,quantity\n"
+  var inventory = "{inventory_headings}"
   var catalog = "set,stamp,perforation,watermark,optional,description\n"
   var expected: List<Text> = [
     "A: missing 300 of 300 mandatory",
@@ -477,7 +478,7 @@ test "the shopping list, with its totals and hints, is that of the best purchase
   )
 }
 
-test "and so it is when she and the dealers have made slips" (
+test "the shopping list is that of the best purchase when she and the dealers have made slips" (
   owned: [Owned; 3],
   listed: [Listed; 3],
   offered: [Offered; 4],
