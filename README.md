@@ -1,8 +1,45 @@
 # Stamp set want list
 
-Compares your stamp inventory with a catalog of sets, and prints what's missing, set by set. It
-tells varieties apart, counts each copy once, and never changes your files. Given dealers' offers,
-it tells you [what to buy](#what-to-buy).
+This command tells a stamp collector what to look for at a show. You give it an inventory of the
+stamps that you own and a catalog of the sets that you collect, and it prints what's missing, set by
+set. Given dealers' offers too, it tells you [what to buy](#what-to-buy). It never changes your files.
+
+A set is made of **slots**, each of which is a place for one copy of one stamp. A slot is mandatory
+unless you mark it as optional. Stamps of the same design come in varieties, which differ in two ways:
+- The **perforation** is the row of holes along the edge. It's given as a gauge, which is the number
+  of holes in two centimeters, such as `14`. A stamp with no holes is `imperf`.
+- The **watermark** is a pattern in the paper, such as `Small Crown`.
+
+A slot may demand a perforation, a watermark, both or neither. Each of your copies is counted only
+once, and they're placed so as to fill as many mandatory slots as possible.
+
+## Getting a want list
+The folder example/ has a small collection. Its [inventory](example/inventory.csv) says what you own:
+
+```csv
+stamp,perforation,watermark,quantity,notes
+GB 1,imperf,Small Crown,1,four margins
+GB 17,16,Small Crown,1,
+GB 43,14,Large Crown,2,
+GB 48,14,?,1,still on its envelope
+```
+
+Its [catalog](example/catalog.csv) has a row for each slot:
+
+```csv
+set,stamp,description,perforation,watermark,optional
+One of each design,GB 1,1d black,,,
+One of each design,GB 17,1d red-brown,,,
+One of each design,GB 43,1d rose-red,,,
+One of each design,GB 48,½d rose-red,,,
+Perforated reds,GB 17,1d red-brown,16,Small Crown,
+Perforated reds,GB 43,1d rose-red,14,Large Crown,
+Perforated reds,GB 48,½d rose-red,14,Half Penny,
+Perforated reds,GB 43,1d rose-red,14,Large Crown inverted,yes
+First issue,GB 2,2d blue,imperf,Small Crown,
+```
+
+From the top of the project, build the program and run it on those two files:
 
     stet build
     tmp/main example/inventory.csv example/catalog.csv
@@ -26,77 +63,49 @@ First issue: missing 1 of 1 mandatory
 In all: missing 3 of 8 mandatory, 1 of 1 optional
 ```
 
-Complete sets are left out. The exit code is 0 for a list, 1 for a mistake in a file, 2 for a wrong
-command line or a file that can't be read, and 3 if the list couldn't be written. If a pipe's reader
-goes away, as `head` does, it's 141.
+Two slots want your only GB 17, so one of them is on the list, with a hint that says where the copy
+went. Your GB 48 can't count as a `Half Penny` until you've identified its watermark. Complete sets
+are left out.
 
-## Your two files
-Both are CSV in UTF-8, separated by commas, semicolons, tabs or bars. The first row has all of the
-headings below, in any order. A column is ignored if its heading begins with "note". Any other
-heading is refused, and so is a column with no heading, unless it's empty.
+The exit code is 0 for a list, 1 for a mistake in a file, 2 for a wrong command line or a file that
+can't be read, and 3 if the list couldn't be written. If a pipe's reader goes away, as `head` does,
+it's 141.
 
-Write each cell out in full. A stamp, set or dealer that's only marks, such as `"`, `〃`, `-"-` or
-`?`, is refused, even with a quantity of 0. Descriptions and notes may be marks. Words such as
-`ditto` are still names, so a copy of the stamp `ditto` doesn't count for the row above.
+## Writing your files
+The inventory has these columns:
 
-Two stray quotes can turn the rows between them into one cell. So a cell of several lines, even a
-heading, is refused if it has the file's separator anywhere in it, or if, spaces aside, it both begins
-and ends with a line break. Other cells of several lines are fine. The rule has two limits:
-- A real note with both a line break and a comma is refused in a comma-separated file. Put it on one
-  line, or save the file with another separator.
-- A line with no separator in it can still be joined to its neighbor without a warning. The lines
-  `"US 3` and `US 4",,,1` are one row, for the stamp `US 3 US 4`.
-
-| [Inventory](example/inventory.csv) | |
+| Column | What goes in it |
 |-|-|
-| `stamp` | Its name in your catalog, with the country, such as `GB 43`. Case matters, since `12a` and `12A` are different stamps. |
-| `perforation`, `watermark` | What it is. If you haven't identified it, leave it blank or write `?`, `n/a`, `not checked` or `unchecked`. A guess such as `Star?` is unidentified too. |
-| `quantity` | A whole number, 0 or more. Rows for the same stamp add up. |
+| `stamp` | Give its name in your catalog, with the country, such as `GB 43`. Case matters, since `12a` and `12A` are different stamps. |
+| `perforation`, `watermark` | Say what your copy has. If you haven't identified it, leave it blank or write `?`, `n/a`, `not checked` or `unchecked`. A guess such as `Star?` is unidentified too. |
+| `quantity` | Give a whole number, 0 or more. Rows for the same stamp add up. |
 
-| [Catalog](example/catalog.csv), one row for each slot | |
+The catalog has these:
+
+| Column | What goes in it |
 |-|-|
-| `set` | The set's name. |
-| `stamp` | Just as in the inventory. |
-| `description` | Whatever helps you to recognize it. It may be blank. |
-| `perforation`, `watermark` | What the slot demands. Blank or `any` accepts anything, even an unidentified copy. |
-| `optional` | `yes`, or for a mandatory slot `no` or blank. |
+| `set` | Give the set's name. |
+| `stamp` | Name it just as the inventory does. |
+| `description` | Write whatever helps you to recognize it, or leave it blank. |
+| `perforation`, `watermark` | Say what the slot demands. A blank or `any` accepts anything, even an unidentified copy. |
+| `optional` | Write `yes`, or for a mandatory slot write `no` or leave it blank. |
 
-These spellings are understood in both files, in any letter case:
-- **A gauge:** `12½`, `12 1/2`, `12-1/2` and `12.5` are the same. It may follow `perf`, `perf.`, `p`
-  or `p.`, with or without a space. A side with anything after its fraction, such as `12 1/20` or
-  `12½0`, isn't a gauge, and is compared as words. So is one with a sign or an exponent.
-- **No perforation:** `imperf` or `imperf.`.
-- **Two sides,** each in any of those ways, as in `imperf x P8½`. `14 x 14` is `14`, but `14 x 15`
-  isn't `15 x 14`.
-- **No watermark:** `none`. Or `no watermark`, `no wmk`, `unwmk` or `unwmkd`, with or without a final
-  full stop.
+Each file is CSV in UTF-8, separated by commas, semicolons, tabs or bars. Its first row has all of its
+headings, in any order. A column is ignored if its heading begins with "note". Any other heading is
+refused, and so is a column with no heading, unless it's empty. Write each cell out in full, without
+[ditto marks](#ditto-marks-and-stray-quotes).
 
-Other words are compared as words, whatever their case, so spell them the same in both files.
-`Lg Crown` isn't `Large Crown`, and `rouletted 7½` isn't `rouletted 7.5`. An x that's part of a
-word, or just before a closing bracket, is only a letter, as in `rouletted (Bordeaux)` and
-`11 (Type X)`.
+These spellings are understood in every file, in any letter case:
+- **A gauge** may be written as `12½`, `12 1/2`, `12-1/2` or `12.5`, which are all the same. It may
+  follow `perf`, `perf.`, `p` or `p.`, with or without a space.
+- **No perforation** is `imperf` or `imperf.`.
+- **Two sides** may each be written in any of those ways, as in `imperf x P8½`. `14 x 14` is `14`, but
+  `14 x 15` isn't `15 x 14`.
+- **No watermark** is `none`. It may also be `no watermark`, `no wmk`, `unwmk` or `unwmkd`, with or
+  without a final full stop.
 
-Take care with these:
-- `not known` counts as a variety, so write `?` if you don't know.
-- A slip in the catalog, such as `any perf`, may get no hint.
-- `11,10` is one gauge, 11.1, so write `11 x 10` for two sides.
-- Turkish `ı` and `İ` aren't matched with `I` and `i`, even where case doesn't matter.
-
-## Hints about slips
-A misspelled name or variety doesn't match, but the missing stamp points to it, after any other
-hints:
-
-    Check the name: line 2 of your inventory has "gb 1".
-    Check the spelling: line 5 of your inventory has "Lg Crown".
-
-- **The name:** the row's stamp is in no catalog row, but is the missing one if letter case, spaces,
-  hyphens and full stops are ignored.
-- **The spelling:** the row is for this stamp, and has an unfamiliar variety where the slot makes a
-  demand. That's one which is compared as words, and which no catalog row demands in that column.
-  The row's other column has to meet the slot's demand, or be unidentified or unfamiliar too. If
-  both columns qualify, the perforation is quoted.
-
-Each hint quotes only the earliest such row that has a quantity above 0.
+Other words are compared as words, whatever their case, so spell them the same in every file.
+`Lg Crown` isn't `Large Crown`, and `rouletted 7½` isn't `rouletted 7.5`.
 
 ## When slots compete for a copy
 As many mandatory slots as possible are filled, and then as many optional ones as possible. Where
@@ -105,6 +114,8 @@ that you're left looking for the stamp that's easier to find. After that, the ea
 catalog wins.
 
 ## Giving one set first pick
+`--favorite` names a set that gets first pick of your copies:
+
     tmp/main example/inventory.csv example/catalog.csv --favorite "One of each design"
 
 ```text
@@ -136,6 +147,19 @@ too, another set's mandatory slot keeps a copy against the favorite's optional o
 doesn't change what you're told to buy.
 
 ## What to buy
+A third file can list what dealers have for sale, as the example's [offers](example/offers.csv) do:
+
+```csv
+dealer,stamp,perforation,watermark,quantity,price
+Adams,GB 2,imperf,Small Crown,1,7.50
+Adams,GB 17,16,Small Crown,1,9
+Baker,GB 48,14,,1,3
+Baker,GB 17,,,4,2
+Baker,GB 48,14,Half Penny,1,12.50
+```
+
+Name it with `--offers`, and say how much you can spend with `--budget`:
+
     tmp/main example/inventory.csv example/catalog.csv --offers example/offers.csv --budget 20
 
 ```text
@@ -167,12 +191,14 @@ off today's want list, with the hints that they have there. "Missing" is after t
 is "Worth a look" if, as a row of your inventory, it would qualify for one of the three "Check" hints
 on today's want list, whatever its price.
 
-| [Offers](example/offers.csv), read last and by the inventory's rules | |
+The offers are read last, by the inventory's rules, and have these columns:
+
+| Column | What goes in it |
 |-|-|
-| `dealer` | The dealer's name, which can't be blank. Case doesn't matter. |
-| `stamp`, `perforation`, `watermark` | Just as in the inventory. |
-| `quantity` | How many the dealer has. You may buy any number of them. |
-| `price` | For each copy. It's one to nine digits, and perhaps a full stop or a comma and one or two more, as in `12`, `12.5` or `12,50`. `£5` and `1,250` are refused. |
+| `dealer` | Give the dealer's name, which can't be blank. Case doesn't matter. |
+| `stamp`, `perforation`, `watermark` | Write them just as in the inventory. |
+| `quantity` | Say how many the dealer has. You may buy any number of them. |
+| `price` | Give the price of each copy. It's one to nine digits, and perhaps a full stop or a comma and one or two more, as in `12`, `12.5` or `12,50`. `£5` and `1,250` are refused. |
 
 A price of `12,50` needs quotes in a comma-separated file, or its `50` is taken for the next cell.
 
@@ -186,16 +212,63 @@ variety that frees your own copy for another slot. Of the purchases within your 
 4. then the fewest copies,
 5. then the one that takes more from the earliest row where they differ.
 
-## What's proved and what's tested
-The proofs hold for all files and budgets. They're about the steps in the middle: placing your
-copies, working out the list and choosing a purchase. Three things around those are only tested:
-- **Understanding what you wrote:** the command line and its budget, the rows and their line numbers,
-  what each cell means, which spellings and names are the same, and what counts as unidentified.
-- **Putting the answer into words:** every printed line, the order of the sets, and cutting a hint
-  down to three of them.
-- **Finishing without a crash.**
+## Hints about slips
+A misspelled name or variety doesn't match, but the missing stamp points to it, after any other
+hints:
 
-**The placement.** Proved:
+    Check the name: line 2 of your inventory has "gb 1".
+    Check the spelling: line 5 of your inventory has "Lg Crown".
+
+- **The name** is quoted if the row's stamp is in no catalog row, but is the missing one if letter
+  case, spaces, hyphens and full stops are ignored.
+- **The spelling** is quoted if the row is for this stamp, and has an unfamiliar variety where the
+  slot makes a demand. That's one which is compared as words, and which no catalog row demands in
+  that column. The row's other column has to meet the slot's demand, or be unidentified or unfamiliar
+  too. If both columns qualify, the perforation is quoted.
+
+Each hint quotes only the earliest such row that has a quantity above 0.
+
+## Rare traps
+### Spellings
+- `not known` counts as a variety, so write `?` if you don't know.
+- A slip in the catalog, such as `any perf`, may get no hint.
+- `11,10` is one gauge, 11.1, so write `11 x 10` for two sides.
+- Turkish `ı` and `İ` aren't matched with `I` and `i`, even where case doesn't matter.
+- A side with anything after its fraction, such as `12 1/20` or `12½0`, isn't a gauge, and is compared
+  as words. So is one with a sign or an exponent.
+- An x that's part of a word, or just before a closing bracket, is only a letter, as in
+  `rouletted (Bordeaux)` and `11 (Type X)`.
+
+### Ditto marks and stray quotes
+A stamp, set or dealer that's only marks, such as `"`, `〃`, `-"-` or `?`, is refused, even with a
+quantity of 0. Descriptions and notes may be marks. Words such as `ditto` are still names, so a copy
+of the stamp `ditto` doesn't count for the row above.
+
+Two stray quotes can turn the rows between them into one cell. So a cell of several lines, even a
+heading, is refused if it has the file's separator anywhere in it, or if, spaces aside, it both begins
+and ends with a line break. Other cells of several lines are fine. The rule has two limits:
+- A real note with both a line break and a comma is refused in a comma-separated file. Put it on one
+  line, or save the file with another separator.
+- A line with no separator in it can still be joined to its neighbor without a warning. The lines
+  `"US 3` and `US 4",,,1` are one row, for the stamp `US 3 US 4`.
+
+## Speed
+A catalog of 300,000 slots takes about a second and 400 MB. For any one stamp, time grows with its
+slots times the sum of its slots and inventory rows: 20,000 slots and 10,000 rows took 6 seconds.
+A favorite adds next to nothing, unless thousands of its slots are for one stamp and have to swap
+copies with another set's. With 10,000 of those, a run took 0.25 seconds in place of 0.06.
+
+With 100,000 offers and as many slots, a few of each per stamp, it takes about a second and 300 MB,
+whatever the budget or quantities. For any one stamp, offers cost time as inventory rows do, but two
+or three times over.
+
+## What's proved, checked and tested
+### Proved
+The proofs hold for all files and budgets. They're mostly about the steps in the middle: placing your
+copies, working out the list and choosing a purchase. What lies around those is
+[only tested](#only-tested).
+
+These are proved of **the placement:**
 - No copy fills two slots.
 - A copy only fills a slot for its own stamp and variety, and a perforation or watermark that's
   unidentified never meets a demand for a specific one.
@@ -209,9 +282,7 @@ copies, working out the list and choosing a purchase. Three things around those 
 - `--favorite` favors just the slots whose set matches the name. If there are none, the exit code
   isn't 0.
 
-That no set is favored without the option is only tested.
-
-**The want list.** Proved:
+These are proved of **the want list:**
 - Each empty slot is on it once, under its set and in the catalog's order, and nothing else is. A
   set appears once if it lacks something, and otherwise not at all.
 - The totals are right, for each set and in all.
@@ -224,36 +295,47 @@ That no set is favored without the option is only tested.
   stamp, and has copies.
 - Looking for hints doesn't change the placement.
 
-Which names are nearly the same, and which rows qualify for "Check the spelling", are only tested.
-
-**The purchase.** Proved:
+These are proved of **the purchase:**
 - It never exceeds the budget or a dealer's stock.
 - The gains are just the slots that are empty today, and filled once the copies have joined your
   inventory. Each is listed once, under its set and in the catalog's order.
 - The totals of what's then missing are right, for each set and in all.
 
-Checked on every run, which would crash and print no list if a check failed:
-- No other purchase within the budget and the stock fills more mandatory slots. It's proved that none
-  can beat a number that the program works out, and checked that this one reaches it.
-- The purchase gains as many slots as it has copies, and empties none.
-
-Rules 2 to 5 of the choice are only tested. So are the dealers' tables and subtotals, which offers
-are worth a look, and that a favorite doesn't change what's bought.
-
-**Reading and writing.** Proved:
+These are proved of **reading and writing:**
 - No list is printed until every file has been read in and accepted. The list is then made from what
   was found in them.
 - A file is refused if an error turns up in its CSV below the headings. If it's accepted, it gives
   as many entries as the rows that were found there.
-- In a file that's accepted, no stamp, set or dealer is blank or only marks. Which characters are
-  marks is only tested.
+- In a file that's accepted, no stamp, set or dealer is blank or only marks.
 - Given a right command line, it exits with 0 only if the whole list was written. So if a file can't
   be read or is refused, the exit code isn't 0.
 
-It's only tested that every row is found, that good files are accepted and give exit code 0, which
-mistakes are refused, and which other exit code you get.
+### Checked on each run
+Two things are checked whenever a purchase is chosen. If a check failed, the program would crash and
+print no list.
+- No other purchase within the budget and the stock fills more mandatory slots. It's proved that none
+  can beat a number that the program works out, and checked that this one reaches it.
+- The purchase gains as many slots as it has copies, and empties none.
 
-**The tests** use generated files, as well as damaged and very large ones:
+### Only tested
+None of these is proved, even where a statement above relies on it:
+- **Understanding what you wrote** is only tested. That covers the command line and its budget,
+  finding every row and its line number, what each cell means, which spellings and names are the
+  same, which characters are marks, and what counts as unidentified.
+- **Accepting and refusing files** is only tested, beyond what's said above. That covers that good
+  files are accepted and give exit code 0, which mistakes are refused, and which other exit code you
+  get.
+- **For the hints,** it's only tested which names are nearly the same, and which rows qualify for
+  "Check the spelling".
+- **For the favorite,** it's only tested that no set is favored without the option, and that a favorite
+  doesn't change what's bought.
+- **For the purchase,** rules 2 to 5 of the choice are only tested. So are the dealers' tables and
+  subtotals, and which offers are worth a look.
+- **Putting the answer into words** is only tested. That covers every printed line, the order of the
+  sets, and cutting a hint down to three of them.
+- **Finishing without a crash** is only tested.
+
+The tests use generated files, as well as damaged and very large ones:
 - Want lists and purchases, with and without a favorite, are compared with those of a model that
   tries every placement and every purchase. Every line has to agree, apart from spacing and the order
   of the names in a hint.
@@ -265,12 +347,5 @@ mistakes are refused, and which other exit code you get.
 - Short runs of digits, fractions and marks have to count as a gauge just when they're written as
   one. An x in a word has to be read as any other letter would be.
 
-## Speed
-A catalog of 300,000 slots takes about a second and 400 MB. For any one stamp, time grows with its
-slots times the sum of its slots and inventory rows: 20,000 slots and 10,000 rows took 6 seconds.
-A favorite adds next to nothing, unless thousands of its slots are for one stamp and have to swap
-copies with another set's. With 10,000 of those, a run took 0.25 seconds in place of 0.06.
-
-With 100,000 offers and as many slots, a few of each per stamp, it takes about a second and 300 MB,
-whatever the budget or quantities. For any one stamp, offers cost time as inventory rows do, but two
-or three times over.
+To run the proofs and the tests, use `stet prove --thorough` and `stet test --thorough --scripts`.
+[NOTES.md](NOTES.md) has the rules that must always hold, and the finer ones that aren't given here.
