@@ -22,11 +22,9 @@ proof fn fills_most_mandatory(lots: [Lot], slots: [Slot], lot_of: [Size?]) {
     }
   } by {
     spec mandatory = slots.find_where(slot => slot.is_optional) else slots.size
-    prove every at, slot in slots { slot.is_optional == (at >= mandatory) }
 
-    // It's the fullest for the mandatory slots, and then for all of them.
+    // It's the fullest as far as the end of the mandatory slots.
     prove filled_count(other[..mandatory]) <= filled_count(lot_of[..mandatory])
-    prove filled_count(other[..slots.size]) <= filled_count(lot_of[..slots.size])
     mandatory_come_first(slots, other, mandatory)
     mandatory_come_first(slots, lot_of, mandatory)
   }
@@ -46,8 +44,6 @@ proof fn fills_most_by_rank(lots: [Lot], slots: [Slot], lot_of: [Size?]) {
       filled_down_to(last, slots, other) <= filled_down_to(last, slots, lot_of)
     } by {
       spec count = slots.find_where(slot => outranks(last, slot)) else slots.size
-      prove every at, slot in slots { outranks(last, slot) == (at >= count) }
-      prove filled_count(other[..count]) <= filled_count(lot_of[..count])
       higher_come_first(last, slots, other, count)
       higher_come_first(last, slots, lot_of, count)
     }
@@ -68,8 +64,8 @@ proof fn fills_most_favorites(lots: [Lot], slots: [Slot], lot_of: [Size?]) {
       slots.find_where(slot => slot.is_optional or not slot.is_favorite) else slots.size
     spec second_end =
       slots.find_where(slot => slot.is_optional and not slot.is_favorite) else slots.size
-    prove first_end <= mandatory <= second_end
-    prove every at, slot in slots { slot.is_optional == (at >= mandatory) }
+
+    // The favorite's slots are just two runs.
     prove every at, slot in slots {
       slot.is_favorite == (at < first_end or mandatory <= at < second_end)
     }
